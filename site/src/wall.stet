@@ -1,0 +1,49 @@
+// A wall: its patches, their borders, and a way to color them.
+import ./borders { Border, find_borders, is_border }
+import ./color { Color }
+import ./polygon { Polygon }
+
+pub type Wall {
+  pub readonly patches: List<Polygon>,
+  pub readonly borders: List<Border>,
+  pub readonly answer: List<Color>,
+}
+  claim every pair: Border { @borders.has(pair) == is_border(pair, @patches) }
+  // No wall exists without an answer, which colors every patch differently from its neighbors.
+  claim @answer.size == @patches.size
+  claim every border in @borders {
+    border.second < @answer.size and @answer[border.first] != @answer[border.second]
+  }
+
+// This is none if four colors aren't enough, which can't happen unless the patches overlap.
+pub fn Wall.of_patches(take patches: List<Polygon>) -> Wall? {
+  claim if result is some(wall) { identical(wall.patches, old patches) }
+
+  borders = find_borders(patches)
+  answer = try complete_answer([], patches.size, borders)
+  Wall { patches, borders, answer }
+}
+
+// The colors are those of the first few patches.
+spec fn has_no_clash(colors: [Color], borders: [Border]) -> Bool {
+  every border in borders {
+    if border.second < colors.size { colors[border.first] != colors[border.second] }
+  }
+}
+
+// Tries each color on the next patch, and backs up when a later patch has none left.
+fn complete_answer(colors: [Color], patch_count: Size, borders: [Border]) -> List<Color>? {
+  proved require colors.size <= patch_count and has_no_clash(colors, borders)
+  claim if result is some(answer) { answer.size == patch_count and has_no_clash(answer, borders) }
+
+  next = colors.size
+  if next == patch_count { return colors }
+
+  // Trying the rarest color first gives an answer that uses all four buckets about equally.
+  for color in Color.all.sorted_by(choice => colors.count(used => used == choice)) {
+    if borders.any(border => border.second == next and colors[border.first] == color) { continue }
+    if complete_answer(colors + [color], patch_count, borders) is some(answer) { return answer }
+  }
+
+  none
+}
