@@ -1,0 +1,80 @@
+// The paint on one patch, and the color that the patch takes from it.
+import ./color { Color }
+import ./point { Point }
+import ./polygon { Polygon }
+import ./splash { Splash }
+
+// Coverage is counted at spots this far apart. Counts are whole numbers, so a tie is exact.
+const spot_spacing = 3.0
+
+// `paint` is the top layer, since newer paint hides what's under it.
+pub data Spot { place: Point, paint: Color? = none }
+
+pub type Coat { pub readonly spots: List<Spot>, pub readonly color: Color? }
+  // A color that covers more of the patch than each of the others is the patch's color.
+  claim every color: Color {
+    if covers_most(color, @spots) { @color == color }
+  }
+
+spec fn covers_most(color: Color, spots: [Spot]) -> Bool {
+  every other: Color {
+    other == color
+      or spots.count(spot => spot.paint == color) > spots.count(spot => spot.paint == other)
+  }
+}
+
+pub fn Coat.bare(patch: Polygon) -> Coat {
+  claim result.color is none
+
+  Coat { spots: places_in(patch).map(place => Spot { place }), color: none }
+}
+
+// All the patches use one grid, so every spot stands for the same area.
+fn places_in(patch: Polygon) -> List<Point> {
+  bounds = patch.bounds()
+  var places = List<Point>()
+  for row in cell_of(bounds.top)..=cell_of(bounds.bottom) {
+    for column in cell_of(bounds.left)..=cell_of(bounds.right) {
+      place = Point(F64(column) + 0.5, F64(row) + 0.5) * spot_spacing
+      if patch.contains(place) { places.push(place) }
+    }
+  }
+
+  places
+}
+
+fn cell_of(coordinate: F64) -> Int { (coordinate / spot_spacing).floor().to_int_clamped() }
+
+// How many spots show this color.
+pub fn Coat.coverage(self, color: Color) -> Size { @spots.count(spot => spot.paint == color) }
+
+spec fn Spot.under(self, splash: Splash) -> Spot {
+  Spot { place: @place, paint: if splash.covers(@place) { splash.color } else { @paint } }
+}
+
+pub fn Coat.receive(edit self, splash: Splash) {
+  // Paint lands on just the spots that the splash covers.
+  claim identical(@spots, (old @spots).map(spot => spot.under(splash)))
+
+  // A tie leaves the color unchanged.
+  claim (any color: Color { covers_most(color, @spots) }) or @color == old @color
+
+  // The player's work is safe: a patch never goes bare again, or changes without new paint.
+  claim if old @color is not none { @color is not none }
+  claim if identical(@spots, old @spots) { @color == old @color }
+
+  for edit spot in @spots {
+    if splash.covers(spot.place) { spot.paint = splash.color }
+  }
+
+  if leading_color(@spots) is some(leader) { @color = leader }
+}
+
+fn leading_color(spots: [Spot]) -> Color? {
+  claim every color: Color { (result == color) == covers_most(color, spots) }
+
+  counts = Color.all.map(color => spots.count(spot => spot.paint == color))
+  Color.all.first_where(color => {
+    Color.all.all(other => other == color or counts[Int(other)] < counts[Int(color)])
+  })
+}
