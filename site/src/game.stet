@@ -1,0 +1,70 @@
+// One try at one wall.
+import ./borders { Border, is_border }
+import ./coat { Coat }
+import ./splash { Splash }
+import ./wall { Wall }
+
+pub type Outcome = playing | won | lost
+
+// `coats` has the paint on each patch, and `splashes` has one for each balloon that's been thrown.
+pub type Game {
+  pub readonly wall: Wall,
+  pub readonly balloons: Size,
+  pub readonly coats: List<Coat>,
+  pub readonly splashes: List<Splash> = [],
+}
+  claim @coats.size == @wall.patches.size
+  claim @splashes.size <= @balloons
+
+pub fn Game.new(take wall: Wall, balloons: Size) -> Game {
+  Game { coats: wall.patches.map(patch => Coat.bare(patch)), wall, balloons }
+}
+
+pub fn Game.balloons_left(self) -> Size { @balloons - @splashes.size }
+
+pub fn Game.painted_count(self) -> Size { @coats.count(coat => coat.color is not none) }
+
+// The borders that have the same color on both sides. Two bare patches don't clash.
+pub fn Game.clashes(self) -> List<Border> {
+  claim every pair: Border {
+    result.has(pair)
+      == (is_border(pair, @wall.patches)
+        and @coats[pair.first].color is some(color)
+        and @coats[pair.second].color == color)
+  }
+
+  @wall.borders.filter(border => @is_clash(border))
+}
+
+fn Game.is_clash(self, border: Border) -> Bool {
+  color = @coats[border.first].color
+  color is not none and color == @coats[border.second].color
+}
+
+// Every patch has a color, and none has the same one as a patch that it shares an edge with.
+spec fn Game.is_finished(self) -> Bool {
+  (every coat in @coats { coat.color is not none }) and every pair: Border {
+    if is_border(pair, @wall.patches) { @coats[pair.first].color != @coats[pair.second].color }
+  }
+}
+
+pub fn Game.outcome(self) -> Outcome {
+  claim (result == :won) == @is_finished()
+  claim (result == :lost) == (not @is_finished() and @splashes.size == @balloons)
+
+  is_painted = @coats.all(coat => coat.color is not none)
+  if is_painted and not @wall.borders.any(border => @is_clash(border)) { return :won }
+  if @balloons_left() == 0 { :lost } else { :playing }
+}
+
+// Lands one balloon, unless the game is over.
+pub fn Game.land(edit self, splash: Splash) {
+  // A finished wall can't be spoiled, and a balloon that isn't there can't be thrown.
+  spec was_over = old @is_finished() or old @splashes.size == old @balloons
+  claim if was_over { identical(self, old self) } else { @splashes.size == old @splashes.size + 1 }
+  claim identical(@wall, old @wall) and @balloons == old @balloons
+
+  if @outcome() != :playing { return }
+  for edit coat in @coats { coat.receive(splash) }
+  @splashes.push(splash)
+}
