@@ -1,0 +1,53 @@
+// The walls along the canal, and what each one allows.
+import ./aim { Aim }
+import ./color { Color }
+import ./game { Game }
+import ./quilt { PatchCount }
+import ./splash { Splash }
+import ./wall { Wall }
+
+// `par` is the most balloons that earn three stars.
+pub data Level { key seed: Int, name: Text, patches: PatchCount, balloons: Size, par: Size }
+
+// A wall's seed is its number. The last four have fewer balloons than patches, so some splashes
+// have to do two jobs.
+pub const tour: List<Level> = [
+  Level { seed: 1, name: "The Boathouse", patches: 6, balloons: 10, par: 5 },
+  Level { seed: 2, name: "Baker's Yard", patches: 8, balloons: 12, par: 7 },
+  Level { seed: 3, name: "The Ropewalk", patches: 10, balloons: 14, par: 8 },
+  Level { seed: 4, name: "Herring Quay", patches: 12, balloons: 15, par: 10 },
+  Level { seed: 5, name: "The Old Dyeworks", patches: 14, balloons: 17, par: 11 },
+  Level { seed: 6, name: "Cooper's Lock", patches: 16, balloons: 18, par: 13 },
+  Level { seed: 7, name: "The Tulip Market", patches: 18, balloons: 19, par: 15 },
+  Level { seed: 8, name: "Lantern Wharf", patches: 20, balloons: 20, par: 16 },
+  Level { seed: 9, name: "The Weigh House", patches: 22, balloons: 21, par: 18 },
+  Level { seed: 10, name: "Miser's Landing", patches: 24, balloons: 22, par: 19 },
+  Level { seed: 11, name: "Quilters' Hall", patches: 27, balloons: 25, par: 21 },
+  Level { seed: 12, name: "The Mapmaker's", patches: 30, balloons: 28, par: 25 },
+]
+
+// A wall that's off the tour, whichever `pick` is.
+pub fn surprise(pick: u32) -> Level {
+  seed = tour.size + 1 + pick
+  Level { seed, name: "A Surprise Wall", patches: 20, balloons: 22, par: 17 }
+}
+
+pub fn Level.number(self) -> Int? {
+  if 1 <= @seed <= tour.size { @seed } else { none }
+}
+
+pub fn Level.next(self) -> Level? { tour.get(try @number()) }
+
+pub fn Level.wall(self) -> Wall { quilt.generate(@seed, @patches) }
+
+pub fn Level.new_game(self) -> Game { Game(@wall(), @balloons) }
+
+// The balloons come in the same order on every try, so the same throws give the same result.
+pub fn Level.next_splash(self, game: Game, color: Color, aim: Aim) -> Splash {
+  Splash(color, aim, @seed * 100 + game.splashes.size)
+}
+
+// The stars for a wall that was finished with this many balloons.
+pub fn Level.stars(self, used: Int) -> Int {
+  if used <= @par { 3 } else if used <= (@par + @balloons) / 2 { 2 } else { 1 }
+}
