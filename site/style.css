@@ -10,6 +10,11 @@
   --font-heading: "Cooper Black", Rockwell, Georgia, "DejaVu Serif", serif;
 }
 
+.paint-red { --paint: #e0322f; --tint: #f67c6f; --on-paint: white; }
+.paint-yellow { --paint: #ffb805; --tint: #ffdd6b; --on-paint: var(--ink); }
+.paint-green { --paint: #0f9960; --tint: #69d2a0; --on-paint: white; }
+.paint-blue { --paint: #2559d9; --tint: #76a4f7; --on-paint: white; }
+
 .game {
   display: grid;
   grid-template: "bar" auto "scene" minmax(0, 1fr) "tray" auto / minmax(0, 1fr);
@@ -24,4 +29,13 @@
   width: 100%;
   height: 100%;
   overflow: visible;
+}
+
+#scene * { pointer-events: none; }
+
+.panel {
+  border: 2px solid var(--ink);
+  border-radius: var(--radius);
+  background: var(--paper);
+  box-shadow: 0 3px 0 rgb(51 38 46 / 0.35);
 }

@@ -1,3 +1,4 @@
+import ./panels/tray { Tray }
 import ./play
 import ./scene/scene { Scene }
 
@@ -8,5 +9,6 @@ view Page() {
       <h2>{play.level.name}</h2>
     </header>
     <Scene/>
+    <Tray/>
   </main>
 }

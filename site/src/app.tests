@@ -1,6 +1,10 @@
+// The first wall's patches lie like this:  0 2 4
+//                                          1 3 5
+// Patch 3 is a neighbor of all the others.
 import test_tabs { css, open_tab }
 import ./rules/level { tour }
-import ./steps { drawn_polygon }
+import ./rules/point { Point }
+import ./steps { drawn_polygon, figures, lob, patch_colors }
 
 with test_tabs
 
@@ -12,4 +16,31 @@ test "the first wall is drawn with the patches that the rules use" {
     expect drawn.corners.size == patch.corners.size
     for j, corner in patch.corners { expect drawn.corners[j].distance_to(corner) < 0.1 }
   }
+}
+
+test "a lob colors the patch that it hits, and costs a balloon" {
+  tab = open_tab("/")
+  expect figures(tab) == "10 balloons left, 0 of 6 painted, 0 clashes"
+  lob(tab, "Blue", 720, 100)
+  expect patch_colors(tab) == "none none none none blue none"
+  expect figures(tab) == "9 balloons left, 1 of 6 painted, 0 clashes"
+  expect tab.count(css(".rack .balloon")) == 10 and tab.count(css(".rack .spent")) == 1
+  expect tab.count(css(".mural .emblem")) == 1 and tab.count(css("#emblem-4 .paint-blue")) == 1
+  expect drawn_polygon(tab, ".dry .paint-blue .body").center().distance_to(Point(720, 100)) < 10.0
+}
+
+test "a border flashes while its two sides match" {
+  tab = open_tab("/")
+  lob(tab, "Red", 150, 310)
+  expect patch_colors(tab) == "red red none none none none"
+  expect figures(tab) == "9 balloons left, 2 of 6 painted, 1 clash"
+
+  // That border runs from the left side of the wall to patch 3.
+  flashing = drawn_polygon(tab, ".clash .lamp").bounds()
+  expect (flashing.left, flashing.right.round()) == (0.0, 340.0)
+  expect (flashing.top.round(), flashing.bottom.round()) == (242.0, 351.0)
+
+  lob(tab, "Green", 150, 120)
+  expect patch_colors(tab) == "green red none none none none"
+  expect tab.count(css(".clash")) == 0
 }

@@ -1,5 +1,5 @@
 // What the page tests do to the page, and read back from it.
-import test_tabs { BrowserTab, css }
+import test_tabs { BrowserTab, css, wait }
 import ./rules/point { Point }
 import ./rules/polygon { Polygon }
 
@@ -12,4 +12,28 @@ pub fn drawn_polygon(tab: BrowserTab, selector: Str) -> Polygon {
 fn read_point(pair: Str) -> Point? {
   (x, y) = pair.cut(',')
   Point(try x.to_float(), try y?.to_float())
+}
+
+pub fn point_at(tab: BrowserTab, x: F64, y: F64) { tab.point_at(css("#scene"), x, y) }
+
+pub fn lob(tab: BrowserTab, bucket: Str, x: F64, y: F64) {
+  tab.click(bucket)
+  point_at(tab, x, y)
+  tab.pointer_down()
+  tab.pointer_up()
+  wait(1s)
+}
+
+// The color that each patch is filled with, as in "red none blue".
+pub fn patch_colors(tab: BrowserTab) -> Text {
+  names = List.filled_by(tab.count(css(".patch")), i => {
+    classes = tab.attribute(css("#patch-{i}"), "class") else panic("a patch has no class")
+    classes.words().list().filter_map(word => word.strip_prefix("paint-")).join("+")
+  })
+
+  names.join(" ")
+}
+
+pub fn figures(tab: BrowserTab) -> Text {
+  tab.texts(css("#balloons-left, #painted, #clashes")).join(", ")
 }

@@ -1,21 +1,69 @@
 // The wall's patches, and the paint on them.
 import ../play
+import ../rules/borders { shared_edges }
+import ../rules/quilt
+import ./emblem { Emblem }
+import ./paint { Paint }
 import ./paths
 
 const texture_count = 5
 
-pub view Mural() {
-  live outlines = play.game.wall.patches.map(patch => paths.of_polygon(patch))
+live patches = play.game.wall.patches
+live outlines = @patches.map(patch => paths.of_polygon(patch))
 
+pub view Mural() {
+  <Textures/>
+  <clipPath id="wall-face"><rect width={quilt.width} height={quilt.height}/></clipPath>
   <g class="mural">
-    <Textures/>
-    for i, outline in @outlines key i {
-      <path id="patch-{i}" class="patch plaster-{i % 3}" d={outline}/>
-    }
+    <Patches/>
+    <Splashes/>
     for i, outline in @outlines key i {
       <path class="seam texture-{i % texture_count}" d={outline}/>
     }
+    <Clashes/>
+    <Emblems/>
   </g>
+}
+
+view Patches() {
+  <g id="patches">
+    for i, outline in @outlines key i {
+      paint = play.patch_colors[i]?.name else "none"
+      <path id="patch-{i}" class="patch plaster-{i % 3} paint-{paint}" d={outline}/>
+    }
+  </g>
+}
+
+// Paint dries paler, so that each patch's own color stands out. The newest splash is drawn again on
+// top while it's wet.
+view Splashes() {
+  <g clip-path="url(#wall-face)">
+    <g class="dry">
+      for i, splash in play.game.splashes key i { <Paint splash={splash}/> }
+    </g>
+    if play.game.splashes.last() is some(newest) {
+      <g class="wet" key={play.game.splashes.size}><Paint splash={newest}/></g>
+    }
+  </g>
+}
+
+view Clashes() {
+  for border in play.clashes key (border.first, border.second) {
+    line = paths.of_edges(shared_edges(@patches[border.first], @patches[border.second]))
+    <g id="clash-{border.first}-{border.second}" class="clash">
+      <path class="backing" d={line}/>
+      <path class="lamp" d={line}/>
+    </g>
+  }
+}
+
+view Emblems() {
+  for i, patch in @patches key i {
+    color = play.patch_colors[i] else continue
+    <g transform="translate({paths.of_point(patch.center())})">
+      <g id="emblem-{i}" class="pinned" key={color}><Emblem color={color}/></g>
+    </g>
+  }
 }
 
 // Bricks, planks, pebbles, tiles and shingles, which show through the paint.

@@ -1,5 +1,7 @@
 // The whole picture, from back to front.
-import ./camera { view_box, view_height, view_width }
+import ../play
+import ../rules/aim { Aim }
+import ./camera { place_of, view_box, view_height, view_width }
 import ./mural { Mural }
 
 pub view Scene() {
@@ -8,6 +10,7 @@ pub view Scene() {
     viewBox="{view_box.left} {view_box.top} {view_width} {view_height}"
     role="img"
     aria-label="The wall"
+    on.click={play.throw(Aim(place_of(event)))}
   >
     <Mural/>
   </svg>
