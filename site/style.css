@@ -29,6 +29,8 @@
   width: 100%;
   height: 100%;
   overflow: visible;
+  touch-action: none;
+  user-select: none;
 }
 
 #scene * { pointer-events: none; }

@@ -2,8 +2,8 @@
   grid-area: tray;
   z-index: 1;
   display: grid;
-  grid-template: "supply buckets tally" / minmax(0, 19rem) auto minmax(0, 19rem);
-  gap: 0.5rem 1.5rem;
+  grid-template: "supply buckets tally" "hint hint hint" / minmax(0, 19rem) auto minmax(0, 19rem);
+  gap: 0.35rem 1.5rem;
   align-items: center;
   justify-content: center;
   padding: 0 0.75rem 0.6rem;

@@ -2,6 +2,8 @@
 import ../play
 import ../rules/color { Color }
 import ../scene/emblem { Emblem }
+import ./coverage { Coverage }
+import ./hint { Hint }
 
 pub view Tray() {
   <footer class="tray">
@@ -10,6 +12,7 @@ pub view Tray() {
       for color in Color.all { <Bucket color={color}/> }
     </div>
     <Tally/>
+    <Hint/>
   </footer>
 }
 
@@ -53,5 +56,6 @@ view Tally() {
         {play.clashes.size.with_noun("clash", "clashes")}
       </span>
     </p>
+    <Coverage/>
   </section>
 }

@@ -1,8 +1,8 @@
 // The whole picture, from back to front.
-import ../play
-import ../rules/aim { Aim }
-import ./camera { place_of, view_box, view_height, view_width }
+import ../aiming
+import ./camera { view_box, view_height, view_width }
 import ./mural { Mural }
+import ./sight { Sight }
 
 pub view Scene() {
   <svg
@@ -10,8 +10,14 @@ pub view Scene() {
     viewBox="{view_box.left} {view_box.top} {view_width} {view_height}"
     role="img"
     aria-label="The wall"
-    on.click={play.throw(Aim(place_of(event)))}
+    on.pointerdown={aiming.press(event)}
+    on.pointermove={aiming.move(event)}
+    on.pointerup={aiming.release(event)}
+    on.pointerleave={aiming.leave()}
+    on.pointercancel={aiming.cancel()}
+    on.contextmenu.prevent={}
   >
     <Mural/>
+    <Sight/>
   </svg>
 }

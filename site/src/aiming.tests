@@ -1,0 +1,117 @@
+import math { pi }
+import test_tabs { BrowserTab, css, open_tab, wait }
+import ./rules/point { Point }
+import ./steps { drawn_polygon, figures, lob, patch_colors, point_at }
+
+with test_tabs
+
+const untouched = "10 balloons left, 0 of 6 painted, 0 clashes"
+
+// This streak would run from patch 0 right across patch 2, and into patch 4.
+fn begin_streak(tab: BrowserTab) {
+  point_at(tab, 300, 40)
+  tab.pointer_down()
+  point_at(tab, 580, 40)
+}
+
+fn let_go(tab: BrowserTab) {
+  tab.pointer_up()
+  wait(1s)
+}
+
+test "a drag makes a streak that drips, in just the shape that was outlined" {
+  tab = open_tab("/")
+  begin_streak(tab)
+  expect tab.has_text(css("#hint"), "A glancing arc")
+  outlined = drawn_polygon(tab, ".sight .rim")
+  let_go(tab)
+  expect drawn_polygon(tab, ".dry .body") == outlined
+  expect tab.count(css(".dry .drip")) == 5
+  expect patch_colors(tab) == "red none red none red none"
+}
+
+test "a click that wobbles is still a steep lob" {
+  tab = open_tab("/")
+  point_at(tab, 150, 120)
+  outlined = drawn_polygon(tab, ".sight .rim")
+  tab.pointer_down()
+  point_at(tab, 158, 130)
+  let_go(tab)
+  expect drawn_polygon(tab, ".dry .body") == outlined
+}
+
+test "letting go over the quay keeps the balloon" {
+  tab = open_tab("/")
+  begin_streak(tab)
+  point_at(tab, 400, 660)
+  expect tab.is_visible("Let go here to keep the balloon.") and tab.count(css(".sight")) == 0
+  let_go(tab)
+  expect figures(tab) == untouched
+}
+
+test "a press beside the wall, or with the right button, throws nothing" {
+  tab = open_tab("/")
+  point_at(tab, 400, 580)
+  tab.pointer_down()
+  point_at(tab, 400, 300)
+  let_go(tab)
+  tab.right_click(css("#scene"))
+  wait(1s)
+  expect figures(tab) == untouched
+}
+
+test "a touch that's interrupted throws nothing" {
+  tab = open_tab("/")
+  tab.finger_down(css("#scene"), 150, 120)
+  expect tab.count(css(".sight")) == 1
+  tab.cancel_touch()
+  wait(1s)
+  expect figures(tab) == untouched and tab.count(css(".sight")) == 0
+}
+
+test "a second finger neither moves the aim nor throws" {
+  tab = open_tab("/")
+  tab.finger_down(css("#scene"), 150, 120)
+  tab.finger_down(css("#scene"), 720, 100, finger: 2)
+  tab.finger_move(css("#scene"), 720, 400, finger: 2)
+  tab.finger_up(finger: 2)
+  wait(1s)
+  expect figures(tab) == untouched
+  tab.finger_up()
+  wait(1s)
+  expect patch_colors(tab) == "red none none none none none"
+}
+
+// How much of patch 0 lies under the one lob of this color, measured from the drawing alone.
+fn drawn_share(tab: BrowserTab, color: Str) -> Text {
+  patch = drawn_polygon(tab, "#patch-0")
+  body = drawn_polygon(tab, ".dry .paint-{color} .body")
+  var area = 0.0
+  for x in 0..360 {
+    for y in 0..360 {
+      place = Point(F64(x) + 0.5, F64(y) + 0.5)
+      if patch.contains(place) and body.contains(place) { area += 1.0 }
+    }
+  }
+
+  for n in 1..=tab.count(css(".dry .paint-{color} circle")) {
+    droplet = css(".dry .paint-{color} circle:nth-of-type({n})")
+    [x, y, radius] = ["cx", "cy", "r"].filter_map(name => tab.attribute(droplet, name)?.to_float())
+      else panic("a droplet isn't a circle")
+    if patch.contains(Point(x, y)) { area += pi * radius * radius }
+  }
+
+  "{(100.0 * area / patch.area()).to_fixed(0)}%"
+}
+
+test "the coverage that's shown is that of the paint that's drawn, with the leader first" {
+  tab = open_tab("/")
+  lob(tab, "Blue", 220, 120)
+  lob(tab, "Red", 2, 2)
+  point_at(tab, 100, 200)
+  expect tab.texts(css("#coverage span")) == [drawn_share(tab, "blue"), drawn_share(tab, "red")]
+  expect tab.name_of(css("#coverage span:first-child svg")) == "Blue"
+  expect patch_colors(tab) == "blue none none none none none"
+  point_at(tab, 720, 100)
+  expect tab.is_visible("This patch is bare.")
+}

@@ -1,0 +1,37 @@
+// How much each color covers of the patch that's being aimed at.
+import ../aiming
+import ../play
+import ../rules/coat { Coat }
+import ../rules/color { Color }
+import ../scene/emblem { Emblem }
+
+live aimed_patch = find_aimed_patch()
+
+fn find_aimed_patch() -> Size? {
+  target = try aiming.aim?.target
+  play.game.wall.patches.find_where(patch => patch.contains(target))
+}
+
+fn share_of(coat: Coat, color: Color) -> Text {
+  percent = 100.0 * F64(coat.coverage(color)) / F64(coat.spots.size)
+  if percent < 1.0 { "<1%" } else { "{percent.to_fixed(0)}%" }
+}
+
+pub view Coverage() {
+  <div id="coverage">
+    if @aimed_patch is some(patch) {
+      coat = play.game.coats[patch]
+      if coat.color is none { "This patch is bare." }
+      for color in Color.all.sorted_by(it => -coat.coverage(it)) if coat.coverage(color) > 0 {
+        <span>
+          <svg viewBox="-13 -13 26 26" role="img" aria-label={color.label}>
+            <Emblem color={color}/>
+          </svg>
+          {share_of(coat, color)}
+        </span>
+      }
+    } else {
+      "Aim to see coverage."
+    }
+  </div>
+}

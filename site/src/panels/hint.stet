@@ -1,0 +1,33 @@
+// One line about whatever matters most just now.
+import ../aiming
+import ../play
+
+live bare_patches = play.game.coats.size - play.game.painted_count()
+
+fn advice() -> Str {
+  glance = aiming.aim?.glance() else 0.0
+  if aiming.is_called_off { return "Let go here to keep the balloon." }
+  if glance > 0.5 {
+    return "A glancing arc: a long streak that drips. Esc or the quay calls it off."
+  }
+
+  if glance > 0.0 {
+    return "A slanting arc: a lopsided splash. Stretch it further for a streak."
+  }
+
+  if play.game.splashes.is_empty() {
+    return "Pick a bucket, and tap the wall for a steep lob. Press and drag for a glancing streak."
+  }
+
+  if not play.clashes.is_empty() {
+    return "A flashing border has one color on both sides. Give one side more of another."
+  }
+
+  if play.game.balloons_left() < @bare_patches {
+    return "There are more bare patches than balloons, so make one splash color several."
+  }
+
+  "Color every patch, and keep neighbors different. Touching at a corner is fine."
+}
+
+pub view Hint() { <p id="hint">{advice()}</p> }

@@ -1,0 +1,25 @@
+// The outline of the splash that the player is about to make. It leaves out the droplets, which are
+// the luck of the throw.
+import ../aiming
+import ../play
+import ./paths
+
+pub view Sight() {
+  if play.outcome != :playing { return }
+
+  aim = aiming.aim else return
+  splash = play.level.next_splash(play.game, play.bucket, aim)
+  outline = paths.of_polygon(splash.body)
+
+  <g class="sight paint-{play.bucket.name}">
+    <g class="shade" clip-path="url(#wall-face)">
+      for i, drip in splash.drips key i {
+        <path d={paths.of_edges([drip.run])} stroke-width={2.0 * drip.radius}/>
+      }
+      <path d={outline}/>
+    </g>
+    <path class="halo" d={outline}/>
+    <path class="rim" d={outline}/>
+    <path class="cross" d="M{paths.of_point(aim.target)}m-8 0h16m-8 -8v16"/>
+  </g>
+}
