@@ -5,15 +5,20 @@
 :root {
   --ink: #33262e;
   --paper: #fff9ee;
+  --water: #2c8494;
+  --red: #e0322f;
+  --yellow: #ffb805;
+  --green: #0f9960;
+  --blue: #2559d9;
   --radius: 12px;
   --font-sans: ui-rounded, "Trebuchet MS", system-ui, sans-serif;
   --font-heading: "Cooper Black", Rockwell, Georgia, "DejaVu Serif", serif;
 }
 
-.paint-red { --paint: #e0322f; --tint: #f67c6f; --on-paint: white; }
-.paint-yellow { --paint: #ffb805; --tint: #ffdd6b; --on-paint: var(--ink); }
-.paint-green { --paint: #0f9960; --tint: #69d2a0; --on-paint: white; }
-.paint-blue { --paint: #2559d9; --tint: #76a4f7; --on-paint: white; }
+.paint-red { --paint: var(--red); --tint: #f67c6f; --on-paint: white; }
+.paint-yellow { --paint: var(--yellow); --tint: #ffdd6b; --on-paint: var(--ink); }
+.paint-green { --paint: var(--green); --tint: #69d2a0; --on-paint: white; }
+.paint-blue { --paint: var(--blue); --tint: #76a4f7; --on-paint: white; }
 
 .game {
   display: grid;

@@ -1,13 +1,10 @@
+import ./panels/top_bar { TopBar }
 import ./panels/tray { Tray }
-import ./play
 import ./scene/scene { Scene }
 
 view Page() {
   <main class="game light">
-    <header>
-      <h1>"Four Buckets of Paint"</h1>
-      <h2>{play.level.name}</h2>
-    </header>
+    <TopBar/>
     <Scene/>
     <Tray/>
   </main>

@@ -51,7 +51,7 @@ view Bucket(color: Color) {
 view Tally() {
   <section class="panel tally" aria-label="Tally">
     <p role="status">
-      <strong id="painted">"{play.game.painted_count()} of {play.game.coats.size} painted"</strong>
+      <strong id="painted">"{play.game.painted_count()} of {play.game.coats.size} painted "</strong>
       <span id="clashes" class.alarm={not play.clashes.is_empty()}>
         {play.clashes.size.with_noun("clash", "clashes")}
       </span>

@@ -1,8 +1,10 @@
 // The whole picture, from back to front.
 import ../aiming
 import ./camera { view_box, view_height, view_width }
+import ./canal { Canal }
 import ./mural { Mural }
 import ./sight { Sight }
+import ./town { Town }
 
 pub view Scene() {
   <svg
@@ -17,6 +19,8 @@ pub view Scene() {
     on.pointercancel={aiming.cancel()}
     on.contextmenu.prevent={}
   >
+    <Town/>
+    <Canal/>
     <Mural/>
     <Sight/>
   </svg>
