@@ -3,14 +3,42 @@ import ./rules/aim { Aim }
 import ./rules/color { Color }
 import ./rules/level { tour }
 
+const flight_milliseconds = 620.0
+
+// A balloon in the air. `progress` runs from 0 to 1.
+pub data Flight { aim: Aim, color: Color, progress: F64 = 0.0 }
+
 pub var level = tour[0]
 pub var game = @level.new_game()
 pub var bucket = Color.red
+pub var flight: Flight? = none
 
 pub live patch_colors = @game.coats.map(coat => coat.color)
 pub live clashes = @game.clashes()
 pub live outcome = @game.outcome()
+pub live can_throw = @outcome == :playing and @flight is none
 
 pub fn pick(color: Color) { @bucket = color }
 
-pub fn throw(aim: Aim) { @game.land(@level.next_splash(@game, @bucket, aim)) }
+pub action throw(aim: Aim) {
+  skip if running
+
+  if not @can_throw { return }
+
+  // The player may pick the next bucket while this balloon is in the air.
+  color = @bucket
+  await fly(aim, color)
+  @game.land(@level.next_splash(@game, color, aim))
+}
+
+fn fly(aim: Aim, color: Color) {
+  @flight = Flight { aim, color }
+  takeoff = await Window.next_frame()
+  loop {
+    progress = (await Window.next_frame() - takeoff) / flight_milliseconds
+    if progress >= 1.0 { break }
+    @flight = Flight { aim, color, progress }
+  }
+
+  @flight = none
+}

@@ -3,6 +3,7 @@ import ../aiming
 import ./camera { view_box, view_height, view_width }
 import ./canal { Canal }
 import ./mural { Mural }
+import ./painter { FlyingBalloon, Painter }
 import ./sight { Sight }
 import ./town { Town }
 
@@ -23,5 +24,7 @@ pub view Scene() {
     <Canal/>
     <Mural/>
     <Sight/>
+    <Painter/>
+    <FlyingBalloon/>
   </svg>
 }

@@ -2,14 +2,16 @@
 // the luck of the throw.
 import ../aiming
 import ../play
+import ./arc
 import ./paths
 
 pub view Sight() {
-  if play.outcome != :playing { return }
+  if not play.can_throw { return }
 
   aim = aiming.aim else return
   splash = play.level.next_splash(play.game, play.bucket, aim)
   outline = paths.of_polygon(splash.body)
+  trail = List.filled_by(41, step => paths.of_point(arc.place_at(aim, F64(step) / 40.0)))
 
   <g class="sight paint-{play.bucket.name}">
     <g class="shade" clip-path="url(#wall-face)">
@@ -18,6 +20,7 @@ pub view Sight() {
       }
       <path d={outline}/>
     </g>
+    <polyline class="trail" points={trail.join(" ")}/>
     <path class="halo" d={outline}/>
     <path class="rim" d={outline}/>
     <path class="cross" d="M{paths.of_point(aim.target)}m-8 0h16m-8 -8v16"/>
