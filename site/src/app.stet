@@ -1,5 +1,7 @@
 import ./panels/top_bar { TopBar }
 import ./panels/tray { Tray }
+import ./panels/verdict { Verdict }
+import ./play
 import ./scene/scene { Scene }
 
 view Page() {
@@ -7,5 +9,6 @@ view Page() {
     <TopBar/>
     <Scene/>
     <Tray/>
+    if play.outcome != :playing { <Verdict/> }
   </main>
 }

@@ -1,7 +1,8 @@
 // The game that's being played.
+import ./aiming
 import ./rules/aim { Aim }
 import ./rules/color { Color }
-import ./rules/level { tour }
+import ./rules/level { Level, surprise, tour }
 
 const flight_milliseconds = 620.0
 
@@ -12,11 +13,31 @@ pub var level = tour[0]
 pub var game = @level.new_game()
 pub var bucket = Color.red
 pub var flight: Flight? = none
+pub var shows_answer = false
 
-pub live patch_colors = @game.coats.map(coat => coat.color)
+pub live patch_colors = if @shows_answer {
+  @game.wall.answer.map(color => some(color))
+} else {
+  @game.coats.map(coat => coat.color)
+}
+
+pub live bare_count = @game.coats.size - @game.painted_count()
 pub live clashes = @game.clashes()
 pub live outcome = @game.outcome()
 pub live can_throw = @outcome == :playing and @flight is none
+
+pub fn start(next: Level) {
+  throw.stop()
+  aiming.cancel()
+  @flight = none
+  @shows_answer = false
+  @game = next.new_game()
+  @level = next
+}
+
+pub fn start_surprise() { start(surprise(u32(Random.below(1_000_000)))) }
+
+pub fn toggle_answer() { @shows_answer = not @shows_answer }
 
 pub fn pick(color: Color) { @bucket = color }
 

@@ -1,5 +1,6 @@
-import test_tabs { css, open_tab, wait }
-import ./steps { figures, patch_colors, point_at }
+import test_tabs { BrowserTab, css, open_tab, wait }
+import ./rules/level { tour }
+import ./steps { figures, lob, paint_first_wall, patch_colors, point_at }
 
 with test_tabs
 
@@ -22,4 +23,50 @@ test "a balloon paints nothing until it lands, and keeps the color that it was t
   wait(1s)
   expect tab.count(css("#flying")) == 0
   expect patch_colors(tab) == "red none none none none none"
+}
+
+test "finishing a wall earns stars, stops the throwing, and leads to the next wall" {
+  tab = open_tab("/")
+  paint_first_wall(tab)
+  expect tab.is_visible("You finished it with 6 balloons. Three stars takes 5.")
+  expect tab.count(css(".verdict .earned")) == 2
+
+  tab.click(css("#scene"))
+  expect tab.count(css("#flying")) == 0
+  wait(1s)
+  expect patch_colors(tab) == "red blue blue yellow red green"
+
+  tab.click("Next wall")
+  expect tab.is_visible("Wall 2 of 12: Baker's Yard") and tab.count(css(".splash")) == 0
+  expect figures(tab) == "12 balloons left, 0 of 8 painted, 0 clashes"
+}
+
+test "running out of balloons loses, and offers the wall's answer and another try" {
+  tab = open_tab("/")
+  for _ in 0..9 { lob(tab, "Red", 150, 310) }
+  expect figures(tab) == "1 balloon left, 2 of 6 painted, 1 clash"
+  lob(tab, "Red", 150, 310)
+  expect tab.is_visible("You left 4 bare patches and 1 clash.")
+
+  tab.click("Show an answer")
+  expect patch_colors(tab) == tour[0].wall().answer.map(color => color.name).join(" ")
+  expect tab.count(css(".clash, .splash")) == 0
+  tab.click("Show my paint")
+  expect patch_colors(tab) == "red red none none none none"
+
+  tab.click("Show an answer")
+  tab.click("Try again")
+  expect patch_colors(tab) == "none none none none none none"
+  expect figures(tab) == "10 balloons left, 0 of 6 painted, 0 clashes"
+}
+
+test "a balloon that's in the air doesn't land on a wall that was started over" {
+  tab = open_tab("/")
+  tab.click(css("#scene"))
+  expect tab.count(css("#flying")) == 1
+  tab.click("Start over")
+  wait(1s)
+  expect figures(tab) == "10 balloons left, 0 of 6 painted, 0 clashes"
+  lob(tab, "Red", 150, 120)
+  expect figures(tab) == "9 balloons left, 1 of 6 painted, 0 clashes"
 }

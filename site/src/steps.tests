@@ -37,3 +37,13 @@ pub fn patch_colors(tab: BrowserTab) -> Text {
 pub fn figures(tab: BrowserTab) -> Text {
   tab.texts(css("#balloons-left, #painted, #clashes")).join(", ")
 }
+
+// Finishes the first wall with six lobs.
+pub fn paint_first_wall(tab: BrowserTab) {
+  lob(tab, "Red", 150, 120)
+  lob(tab, "Blue", 150, 420)
+  lob(tab, "Blue", 450, 80)
+  lob(tab, "Yellow", 450, 350)
+  lob(tab, "Red", 740, 80)
+  lob(tab, "Green", 730, 400)
+}

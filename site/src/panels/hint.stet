@@ -2,8 +2,6 @@
 import ../aiming
 import ../play
 
-live bare_patches = play.game.coats.size - play.game.painted_count()
-
 fn advice() -> Str {
   glance = aiming.aim?.glance() else 0.0
   if aiming.is_called_off { return "Let go here to keep the balloon." }
@@ -23,7 +21,7 @@ fn advice() -> Str {
     return "A flashing border has one color on both sides. Give one side more of another."
   }
 
-  if play.game.balloons_left() < @bare_patches {
+  if play.game.balloons_left() < play.bare_count {
     return "There are more bare patches than balloons, so make one splash color several."
   }
 

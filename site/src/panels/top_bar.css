@@ -21,3 +21,4 @@ h1 {
 }
 
 hgroup p { margin: 0; color: var(--ink); font-size: 1.05rem; }
+.tools { display: flex; gap: 0.4rem; }

@@ -1,3 +1,5 @@
+import icons { Icon }
+import widgets/tooltips
 import ../play
 import ../rules/level { tour }
 
@@ -10,5 +12,15 @@ pub view TopBar() {
         {play.level.name}
       </p>
     </hgroup>
+    <div class="tools">
+      <Tool label="Start over" icon={icons.rotate_ccw} on.press={play.start(play.level)}/>
+    </div>
+    <tooltips.Tooltips/>
   </header>
+}
+
+view Tool(label: Str, icon: icons.Drawing, on.press) {
+  <button class="icon panel" aria-label={label} data-tip={label} on.click={on.press()}>
+    <Icon name={icon}/>
+  </button>
 }

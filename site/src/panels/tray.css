@@ -9,6 +9,9 @@
   padding: 0 0.75rem 0.6rem;
 }
 
+/* It keeps its room when the game ends, so that the wall stays where it is. */
+.packed-up { visibility: hidden; }
+
 .panel { display: grid; align-content: space-between; height: 4.25rem; padding: 0.45rem 0.75rem; }
 .panel p { display: flex; flex-wrap: wrap; gap: 0 0.5rem; justify-content: space-between; margin: 0; }
 .supply { grid-area: supply; }

@@ -6,7 +6,7 @@ import ./coverage { Coverage }
 import ./hint { Hint }
 
 pub view Tray() {
-  <footer class="tray">
+  <footer class="tray" class.packed-up={play.outcome != :playing}>
     <Balloons/>
     <div class="buckets" role="group" aria-label="Buckets">
       for color in Color.all { <Bucket color={color}/> }

@@ -17,6 +17,10 @@
 .wet { opacity: 0; animation: dry-out 3s; }
 .pinned { animation: pop 0.4s cubic-bezier(0.3, 1.8, 0.5, 1); }
 
+/* On a finished wall, each patch's color comes to full strength. */
+.finished .patch { fill: color-mix(in oklab, var(--paint) 70%, var(--tint)); transition-duration: 2s; }
+.finished .dry { opacity: 0.22; transition: opacity 2s; }
+
 .clash { fill: none; stroke-linecap: round; stroke-linejoin: round; }
 .backing { stroke: var(--ink); stroke-width: 13; animation: flash 0.5s infinite alternate; }
 .lamp { stroke: white; stroke-width: 6; stroke-dasharray: 6 12; }

@@ -14,13 +14,13 @@ live outlines = @patches.map(patch => paths.of_polygon(patch))
 pub view Mural() {
   <Textures/>
   <clipPath id="wall-face"><rect width={quilt.width} height={quilt.height}/></clipPath>
-  <g class="mural">
+  <g class="mural" class.finished={play.outcome == :won}>
     <Patches/>
-    <Splashes/>
+    if not play.shows_answer { <Splashes/> }
     for i, outline in @outlines key i {
       <path class="seam texture-{i % texture_count}" d={outline}/>
     }
-    <Clashes/>
+    if not play.shows_answer { <Clashes/> }
     <Emblems/>
   </g>
 }

@@ -1,7 +1,9 @@
 // The whole picture, from back to front.
 import ../aiming
+import ../play
 import ./camera { view_box, view_height, view_width }
 import ./canal { Canal }
+import ./confetti { Confetti }
 import ./mural { Mural }
 import ./painter { FlyingBalloon, Painter }
 import ./sight { Sight }
@@ -26,5 +28,6 @@ pub view Scene() {
     <Sight/>
     <Painter/>
     <FlyingBalloon/>
+    if play.outcome == :won { <Confetti/> }
   </svg>
 }
