@@ -46,3 +46,21 @@
   background: var(--paper);
   box-shadow: 0 3px 0 rgb(51 38 46 / 0.35);
 }
+
+.sheet-of-paper {
+  width: 54rem;
+  max-width: calc(100vw - 1rem);
+  max-height: calc(100dvh - 1rem);
+  border: 2px solid var(--ink);
+  background: var(--paper);
+}
+
+.sheet-of-paper header {
+  display: flex;
+  flex-wrap: wrap;
+  gap: 0.5rem;
+  align-items: center;
+  justify-content: space-between;
+}
+
+.sheet-of-paper h2 { margin: 0; font-family: var(--font-heading); font-size: 1.4rem; }

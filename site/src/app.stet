@@ -1,3 +1,4 @@
+import ./panels/sheets { OpenSheet }
 import ./panels/top_bar { TopBar }
 import ./panels/tray { Tray }
 import ./panels/verdict { Verdict }
@@ -10,5 +11,6 @@ view Page() {
     <Scene/>
     <Tray/>
     if play.outcome != :playing { <Verdict/> }
+    <OpenSheet/>
   </main>
 }

@@ -1,15 +1,20 @@
 // The game that's being played.
+import storage
 import ./aiming
 import ./rules/aim { Aim }
 import ./rules/color { Color }
-import ./rules/level { Level, surprise, tour }
+import ./rules/level { Level, surprise }
+import ./rules/scores { Scores }
 
 const flight_milliseconds = 620.0
 
 // A balloon in the air. `progress` runs from 0 to 1.
 pub data Flight { aim: Aim, color: Color, progress: F64 = 0.0 }
 
-pub var level = tour[0]
+live saved_scores = storage.slot("scores", Scores {})
+pub live scores = @saved_scores.value
+
+pub var level = @scores.first_unfinished() else any_surprise()
 pub var game = @level.new_game()
 pub var bucket = Color.red
 pub var flight: Flight? = none
@@ -35,7 +40,9 @@ pub fn start(next: Level) {
   @level = next
 }
 
-pub fn start_surprise() { start(surprise(u32(Random.below(1_000_000)))) }
+pub fn start_surprise() { start(any_surprise()) }
+
+fn any_surprise() -> Level { surprise(u32(Random.below(1_000_000))) }
 
 pub fn toggle_answer() { @shows_answer = not @shows_answer }
 
@@ -50,6 +57,13 @@ pub action throw(aim: Aim) {
   color = @bucket
   await fly(aim, color)
   @game.land(@level.next_splash(@game, color, aim))
+  if @outcome == :won { save_score() }
+}
+
+fn save_score() {
+  number = @level.number() else return
+  used = @game.splashes.size
+  @saved_scores.change(it => it.record(number, used))
 }
 
 fn fly(aim: Aim, color: Color) {

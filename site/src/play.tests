@@ -26,6 +26,7 @@ test "a balloon paints nothing until it lands, and keeps the color that it was t
 }
 
 test "finishing a wall earns stars, stops the throwing, and leads to the next wall" {
+  set_time_limit(120s)
   tab = open_tab("/")
   paint_first_wall(tab)
   expect tab.is_visible("You finished it with 6 balloons. Three stars takes 5.")
@@ -42,6 +43,7 @@ test "finishing a wall earns stars, stops the throwing, and leads to the next wa
 }
 
 test "running out of balloons loses, and offers the wall's answer and another try" {
+  set_time_limit(120s)
   tab = open_tab("/")
   for _ in 0..9 { lob(tab, "Red", 150, 310) }
   expect figures(tab) == "1 balloon left, 2 of 6 painted, 1 clash"

@@ -17,6 +17,7 @@ fn read_point(pair: Str) -> Point? {
 pub fn point_at(tab: BrowserTab, x: F64, y: F64) { tab.point_at(css("#scene"), x, y) }
 
 pub fn lob(tab: BrowserTab, bucket: Str, x: F64, y: F64) {
+  tab.set_frame_rate(10)  // Fewer frames make a long game quicker to test.
   tab.click(bucket)
   point_at(tab, x, y)
   tab.pointer_down()

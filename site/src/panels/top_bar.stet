@@ -2,6 +2,7 @@ import icons { Icon }
 import widgets/tooltips
 import ../play
 import ../rules/level { tour }
+import ./sheets
 
 pub view TopBar() {
   <header>
@@ -13,6 +14,7 @@ pub view TopBar() {
       </p>
     </hgroup>
     <div class="tools">
+      <Tool label="Choose a wall" icon={icons.layout_grid} on.press={sheets.open(:gallery)}/>
       <Tool label="Start over" icon={icons.rotate_ccw} on.press={play.start(play.level)}/>
     </div>
     <tooltips.Tooltips/>

@@ -1,0 +1,21 @@
+import json { Json }
+import ./level { Level, tour }
+
+// The fewest balloons that each wall of the tour has been finished with, by the wall's number.
+pub data Scores { best: Map<Int, Size> = Map() }
+pub Scores is Json
+
+pub fn Scores.record(edit self, number: Int, used: Size) {
+  claim @best.get(number) == min(used, old @best.get(number) else used)
+
+  // Playing again never costs the player a score, on this wall or any other.
+  claim every other, before in old @best { @best.get(other) is some(now) and now <= before }
+
+  @best[number] = min(used, @best.get(number) else used)
+}
+
+pub fn Scores.stars(self, level: Level) -> Int {
+  @best.get(level.seed).map(used => level.stars(used)) else 0
+}
+
+pub fn Scores.first_unfinished(self) -> Level? { tour.first_where(level => @stars(level) == 0) }
