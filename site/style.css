@@ -40,6 +40,10 @@
 
 #scene * { pointer-events: none; }
 
+/* The wall's frame lights up for the keyboard's focus, in place of a box round the whole picture. */
+#scene:focus { outline: none; }
+#scene:focus-visible { --frame: var(--paper); }
+
 .panel {
   border: 2px solid var(--ink);
   border-radius: var(--radius);

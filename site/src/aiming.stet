@@ -27,7 +27,7 @@ pub fn move(event: PointerEvent) {
   if @drag is none { hover(event) }
   if edit @drag is some(drag) and drag.pointer == event.id {
     place = place_of(event)
-    sweep = if place.distance_to(drag.target) < wobble { Point {} } else { place - drag.target }
+    sweep = steadied(place - drag.target)
     drag.is_called_off = place.y > near_bank
     @aim = if drag.is_called_off { none } else { Aim(drag.target, sweep: sweep) }
   }
@@ -35,8 +35,7 @@ pub fn move(event: PointerEvent) {
 
 pub fn release(event: PointerEvent) {
   if @drag?.pointer != event.id { return }
-  if @aim is some(aim) { play.throw(aim) }
-  @drag = none
+  throw()
   hover(event)
 }
 
@@ -47,6 +46,25 @@ pub fn leave() {
 pub fn cancel() {
   @drag = none
   @aim = none
+}
+
+// The keyboard moves the aim a step at a time, starting from the middle of the wall.
+pub fn nudge(target_step: Point = Point {}, sweep_step: Point = Point {}) {
+  if @drag is not none { return }
+  before = @aim else Aim(quilt.frame.center())
+  @aim = Aim(before.target + target_step, sweep: steadied(before.sweep + sweep_step))
+}
+
+// This ends any drag, and leaves a steep lob aimed at the same target.
+pub fn throw() {
+  @drag = none
+  thrown = @aim else return
+  play.throw(thrown)
+  @aim = Aim(thrown.target)
+}
+
+fn steadied(sweep: Point) -> Point {
+  if sweep.length() < wobble { Point {} } else { sweep }
 }
 
 fn hover(event: PointerEvent) {

@@ -1,3 +1,4 @@
+import ./keys
 import ./panels/sheets { OpenSheet }
 import ./panels/top_bar { TopBar }
 import ./panels/tray { Tray }
@@ -6,7 +7,7 @@ import ./play
 import ./scene/scene { Scene }
 
 view Page() {
-  <main class="game light">
+  <main class="game light" on.keydown={keys.handle(event, keys.anywhere)}>
     <TopBar/>
     <Scene/>
     <Tray/>

@@ -1,8 +1,9 @@
 // Which dialog is open, if any.
 import ../aiming
 import ./gallery { Gallery }
+import ./help { Help }
 
-pub type Sheet = | gallery
+pub type Sheet = gallery | help
 
 var current: Sheet? = none
 
@@ -13,4 +14,5 @@ pub fn open(sheet: Sheet) {
 
 pub view OpenSheet() {
   if @current == :gallery { <Gallery on.close={@current = none}/> }
+  if @current == :help { <Help on.close={@current = none}/> }
 }

@@ -16,6 +16,7 @@ pub view TopBar() {
     <div class="tools">
       <Tool label="Choose a wall" icon={icons.layout_grid} on.press={sheets.open(:gallery)}/>
       <Tool label="Start over" icon={icons.rotate_ccw} on.press={play.start(play.level)}/>
+      <Tool label="How to play" icon={icons.circle_help} on.press={sheets.open(:help)}/>
     </div>
     <tooltips.Tooltips/>
   </header>

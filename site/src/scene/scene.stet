@@ -1,5 +1,6 @@
 // The whole picture, from back to front.
 import ../aiming
+import ../keys
 import ../play
 import ./camera { view_box, view_height, view_width }
 import ./canal { Canal }
@@ -13,8 +14,10 @@ pub view Scene() {
   <svg
     id="scene"
     viewBox="{view_box.left} {view_box.top} {view_width} {view_height}"
-    role="img"
-    aria-label="The wall"
+    role="application"
+    aria-label="The wall. Aim with the arrow keys, and throw with Space."
+    tabindex="0"
+    on.keydown={keys.handle(event, keys.on_the_wall)}
     on.pointerdown={aiming.press(event)}
     on.pointermove={aiming.move(event)}
     on.pointerup={aiming.release(event)}

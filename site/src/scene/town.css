@@ -12,5 +12,6 @@
 .window.lit { fill: #f9e0a4; }
 .door { fill: #6d5a5e; }
 
-.stone { fill: #a2948c; stroke: var(--ink); stroke-width: 2.5; }
+.bank { fill: #a2948c; }
+.stone { fill: var(--frame, #a2948c); stroke: var(--ink); stroke-width: 2.5; }
 .joints { stroke-dasharray: 2 58; stroke-opacity: 0.45; }

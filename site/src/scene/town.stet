@@ -65,7 +65,7 @@ view Facade(house: House) {
 // The piers and the coping that frame the wall, and the bank that it stands on.
 view Stonework() {
   <g class="stone">
-    <rect x="-3000" y={quilt.height} width="7000" height={far_bank - quilt.height}/>
+    <rect class="bank" x="-3000" y={quilt.height} width="7000" height={far_bank - quilt.height}/>
     <path class="joints" d="M-3000 {(quilt.height + far_bank) / 2.0}h7000" stroke-width="32"/>
     <rect y="-16" width={quilt.width} height="16"/>
     <path class="joints" d="M0 -8h{quilt.width}" stroke-width="16"/>

@@ -1,0 +1,49 @@
+import test_tabs { css, open_tab, wait }
+import ./steps { figures, patch_colors, point_at }
+
+with test_tabs
+
+test "the keyboard alone picks a bucket, aims, stretches a streak and throws it" {
+  tab = open_tab("/")
+  tab.press("3")
+  expect tab.attribute("Green", "aria-pressed") == "true"
+  tab.key_down("up")
+  for _ in 0..16 { tab.key_repeat("up") }
+  tab.key_up("up")
+  for _ in 0..8 { tab.press("shift+right") }
+  tab.press("space")
+  wait(1s)
+  expect patch_colors(tab) == "none none green none green none"
+}
+
+test "holding Space throws just one balloon" {
+  tab = open_tab("/")
+  tab.press("left")
+  tab.key_down("space")
+  wait(1s)
+  tab.key_repeat("space")
+  wait(1s)
+  expect tab.is_visible("9 balloons left")
+}
+
+test "Space on a button presses it, and keys do nothing to the wall while the help is open" {
+  tab = open_tab("/")
+  tab.press("left")
+  tab.press_in("How to play", "space")
+  expect tab.is_visible("Corners don't count")
+  tab.press("left")
+  tab.press("space")
+  wait(1s)
+  expect not tab.is_visible("Corners don't count") and tab.is_visible("10 balloons left")
+}
+
+test "Escape calls off a drag" {
+  tab = open_tab("/")
+  point_at(tab, 300, 40)
+  tab.pointer_down()
+  tab.press("escape")
+  point_at(tab, 500, 40)
+  tab.pointer_up()
+  wait(1s)
+  expect figures(tab) == "10 balloons left, 0 of 6 painted, 0 clashes"
+}
