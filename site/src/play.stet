@@ -5,6 +5,7 @@ import ./rules/aim { Aim }
 import ./rules/color { Color }
 import ./rules/level { Level, surprise }
 import ./rules/scores { Scores }
+import ./sound
 
 const flight_milliseconds = 620.0
 
@@ -55,9 +56,22 @@ pub action throw(aim: Aim) {
 
   // The player may pick the next bucket while this balloon is in the air.
   color = @bucket
+  sound.whoosh()
   await fly(aim, color)
+  land(aim, color)
+}
+
+fn land(aim: Aim, color: Color) {
+  clashes_before = @clashes.size
   @game.land(@level.next_splash(@game, color, aim))
   if @outcome == :won { save_score() }
+
+  sound.splat()
+  match @outcome {
+    :playing => if @clashes.size > clashes_before { sound.clash() }
+    :won => sound.fanfare()
+    :lost => sound.sigh()
+  }
 }
 
 fn save_score() {

@@ -2,6 +2,7 @@ import icons { Icon }
 import widgets/tooltips
 import ../play
 import ../rules/level { tour }
+import ../sound
 import ./sheets
 
 pub view TopBar() {
@@ -16,6 +17,11 @@ pub view TopBar() {
     <div class="tools">
       <Tool label="Choose a wall" icon={icons.layout_grid} on.press={sheets.open(:gallery)}/>
       <Tool label="Start over" icon={icons.rotate_ccw} on.press={play.start(play.level)}/>
+      <Tool
+        label={if sound.is_muted { "Turn sound on" } else { "Turn sound off" }}
+        icon={if sound.is_muted { icons.volume_x } else { icons.volume_2 }}
+        on.press={sound.toggle()}
+      />
       <Tool label="How to play" icon={icons.circle_help} on.press={sheets.open(:help)}/>
     </div>
     <tooltips.Tooltips/>
