@@ -68,3 +68,14 @@
 }
 
 .sheet-of-paper h2 { margin: 0; font-family: var(--font-heading); font-size: 1.4rem; }
+
+/* On a phone that's held sideways, the controls move beside the wall. */
+@media (max-height: 32rem) and (orientation: landscape) {
+  .game { grid-template: "scene bar" auto "scene tray" minmax(0, 1fr) / minmax(0, 1fr) 16rem; }
+  .game::before { content: ""; grid-area: 1 / 2 / 3 / 3; z-index: 1; background: #4a3e45; }
+}
+
+/* Without its flashing, a clash still stands out as a thick, dashed line. */
+@media (prefers-reduced-motion: reduce) {
+  .game * { animation: none !important; transition: none !important; }
+}

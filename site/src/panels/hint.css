@@ -9,3 +9,7 @@ p {
   line-height: 1.25;
   text-align: center;
 }
+
+@media (max-width: 54rem), (max-height: 32rem) {
+  p { height: 3.75em; font-size: 0.8rem; }
+}

@@ -22,3 +22,14 @@ h1 {
 
 hgroup p { margin: 0; color: var(--ink); font-size: 1.05rem; }
 .tools { display: flex; gap: 0.4rem; }
+.tools button { width: 2.4rem; height: 2.4rem; font-size: 1.05rem; }
+
+@media (max-width: 36rem), (max-height: 32rem) and (orientation: landscape) {
+  header, hgroup { flex-direction: column; align-items: center; }
+}
+
+@media (max-height: 32rem) and (orientation: landscape) {
+  header { gap: 0.25rem; padding: 0.3rem 0.5rem 0.5rem; }
+  h1 { padding-bottom: 0.3rem; color: var(--paper); font-size: 1rem; }
+  hgroup p { color: var(--paper); font-size: 0.75rem; }
+}

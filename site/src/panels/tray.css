@@ -41,3 +41,29 @@
 .handle { fill: none; }
 .pail { fill: #cfd6da; }
 .spill, .brim { fill: var(--paint); }
+
+@media (max-width: 54rem), (max-height: 32rem) {
+  .tray {
+    grid-template: "buckets buckets" "supply tally" "hint hint" / minmax(0, 19rem) minmax(0, 19rem);
+    gap: 0.5rem;
+  }
+
+  .panel { height: 4.9rem; padding: 0.35rem 0.5rem; font-size: 0.85rem; line-height: 1.3; }
+  .panel p { display: grid; }
+  .rack { gap: 1px; }
+  .bucket { flex: 0 1 4.5rem; min-width: 0; }
+}
+
+@media (max-height: 32rem) and (orientation: landscape) {
+  .tray {
+    grid-template: "buckets" "supply" "tally" "hint" / minmax(0, 1fr);
+    gap: 0.3rem;
+    align-content: end;
+    padding-bottom: 0.2rem;
+  }
+
+  .panel { height: 2.9rem; padding-block: 0.15rem; font-size: 0.75rem; }
+  .panel p { display: flex; }
+  .rack { height: 1.1rem; }
+  .buckets { margin-bottom: 0.25rem; }
+}

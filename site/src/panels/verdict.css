@@ -17,3 +17,8 @@ h2 { margin: 0; font-family: var(--font-heading); font-size: 1.4rem; }
 hgroup p { margin: 0; }
 
 @keyframes rise { from { opacity: 0; } }
+
+@media (max-width: 36rem), (max-height: 32rem) {
+  .verdict { flex-direction: column; padding-inline: 0.75rem; text-align: center; }
+  .row { justify-content: center; }
+}
