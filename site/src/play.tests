@@ -1,5 +1,6 @@
-import test_tabs { BrowserTab, css, open_tab, wait }
+import test_tabs { css, open_tab, wait }
 import ./rules/level { tour }
+import ./rules/solutions
 import ./steps { figures, lob, paint_first_wall, patch_colors, point_at }
 
 with test_tabs
@@ -45,7 +46,12 @@ test "finishing a wall earns stars, stops the throwing, and leads to the next wa
 test "running out of balloons loses, and offers the wall's answer and another try" {
   set_time_limit(120s)
   tab = open_tab("/")
-  for _ in 0..9 { lob(tab, "Red", 150, 310) }
+  for _ in 0..5 { lob(tab, "Red", 150, 120) }
+  expect tab.has_text(css("#hint"), "Color every patch")
+  lob(tab, "Red", 150, 120)
+  expect tab.has_text(css("#hint"), "more bare patches than balloons")
+  for _ in 0..3 { lob(tab, "Red", 150, 310) }
+  expect tab.has_text(css("#hint"), "A flashing border")
   expect figures(tab) == "1 balloon left, 2 of 6 painted, 1 clash"
   lob(tab, "Red", 150, 310)
   expect tab.is_visible("You left 4 bare patches and 1 clash.")
@@ -71,4 +77,39 @@ test "a balloon that's in the air doesn't land on a wall that was started over" 
   expect figures(tab) == "10 balloons left, 0 of 6 painted, 0 clashes"
   lob(tab, "Red", 150, 120)
   expect figures(tab) == "9 balloons left, 1 of 6 painted, 0 clashes"
+}
+
+test "a recorded game on a phone shows, after each throw, just what the rules say" {
+  set_time_limit(120s)
+  tab = open_tab("/")
+  tab.resize(390, 760)
+  tab.set_frame_rate(10)
+  tab.click("Choose a wall")
+  tab.click(css("#wall-4"))
+  var expected = tour[3].new_game()
+  for (color, aim) in solutions.for_wall(4) {
+    tab.click(color.label)
+    point_at(tab, aim.target.x, aim.target.y)
+    tab.pointer_down()
+    point_at(tab, aim.target.x + aim.sweep.x, aim.target.y + aim.sweep.y)
+    tab.pointer_up()
+    wait(1s)
+
+    expected.land(tour[3].next_splash(expected, color, aim))
+    expect patch_colors(tab) == expected.coats.map(coat => coat.color?.name else "none").join(" ")
+    expect tab.count(css(".clash")) == expected.clashes().size
+    for clash in expected.clashes() {
+      expect tab.count(css("#clash-{clash.first}-{clash.second}")) == 1
+    }
+  }
+
+  expect tab.is_visible("You finished it with 7 balloons.")
+  expect tab.count(css(".verdict .earned")) == 3
+}
+
+test "the page survives being used at random" {
+  set_time_limit(120s)
+  tab = open_tab("/")
+  tab.run_random_steps(40)
+  expect tab.count(css(".patch")) >= 6
 }

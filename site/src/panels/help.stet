@@ -7,6 +7,8 @@ import ../rules/point { Point }
 import ../rules/splash { Splash }
 import ../scene/paint { Paint }
 
+const commands = keys.anywhere + keys.on_the_wall
+
 pub view Help(on.close) {
   <dialog.Dialog class="sheet-of-paper" aria-label="Rules" on.close={on.close()}>
     <header>
@@ -41,7 +43,7 @@ pub view Help(on.close) {
       </Lesson>
     </div>
     <div class="keyboard">
-      <shortcuts.Sheet commands={keys.anywhere + keys.on_the_wall}/>
+      <shortcuts.Sheet commands={commands}/>
     </div>
   </dialog.Dialog>
 }
