@@ -51,10 +51,6 @@ pub fn find_borders(patches: [Polygon]) -> List<Border> {
 
   var borders = List<Border>()
   for second in 0..patches.size {
-    invariant every pair: Border {
-      borders.has(pair) == (pair.second < second and is_border(pair, patches))
-    }
-
     for first in 0..second {
       invariant every pair: Border {
         is_done = pair.second < second or (pair.second == second and pair.first < first)
