@@ -1,5 +1,6 @@
 import math { pi }
 import test_tabs { BrowserTab, css, open_tab, wait }
+import ./rules/level { tour }
 import ./rules/point { Point }
 import ./steps { drawn_polygon, figures, lob, patch_colors, point_at }
 
@@ -28,6 +29,21 @@ test "a drag makes a streak that drips, in just the shape that was outlined" {
   expect drawn_polygon(tab, ".dry .body") == outlined
   expect tab.count(css(".dry .drip")) == 5
   expect patch_colors(tab) == "red none red none red none"
+
+  streak = Aim(Point(300, 40), sweep: Point(280, 0))
+  for i, drip in tour[0].next_splash(tour[0].new_game(), :red, streak).drips {
+    selector = ".dry .drip:nth-of-type({i + 1})"
+    expect drawn_polygon(tab, selector).corners[1].distance_to(drip.run.to) < 0.2
+    expect tab.attribute(css(selector), "stroke-width")?.to_float() == 2.0 * drip.radius
+  }
+}
+
+test "starting over in the middle of a drag calls the throw off" {
+  tab = open_tab("/")
+  begin_streak(tab)
+  tab.press_in("Start over", "enter")
+  let_go(tab)
+  expect figures(tab) == untouched
 }
 
 test "a click that wobbles is still a steep lob" {

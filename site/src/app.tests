@@ -27,6 +27,11 @@ test "a lob colors the patch that it hits, and costs a balloon" {
   expect tab.count(css(".rack .balloon")) == 10 and tab.count(css(".rack .spent")) == 1
   expect tab.count(css(".mural .emblem")) == 1 and tab.count(css("#emblem-4 .paint-blue")) == 1
   expect drawn_polygon(tab, ".dry .paint-blue .body").center().distance_to(Point(720, 100)) < 10.0
+
+  emblem = tab.bounding_box(css("#emblem-4"))
+  patch = tab.bounding_box(css("#patch-4"))
+  expect 0.3 < (emblem.x - patch.x) / patch.width < 0.7
+  expect 0.3 < (emblem.y - patch.y) / patch.height < 0.7
 }
 
 test "a border flashes while its two sides match" {

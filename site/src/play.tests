@@ -66,6 +66,8 @@ test "running out of balloons loses, and offers the wall's answer and another tr
   tab.click("Try again")
   expect patch_colors(tab) == "none none none none none none"
   expect figures(tab) == "10 balloons left, 0 of 6 painted, 0 clashes"
+  tab.click("Choose a wall")
+  expect tab.is_visible("0 of 36 stars")
 }
 
 test "a balloon that's in the air doesn't land on a wall that was started over" {
