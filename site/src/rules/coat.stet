@@ -16,7 +16,7 @@ pub type Coat { pub readonly spots: List<Spot>, pub readonly color: Color? }
     if covers_most(color, @spots) { @color == color }
   }
 
-spec fn covers_most(color: Color, spots: [Spot]) -> Bool {
+pub spec fn covers_most(color: Color, spots: [Spot]) -> Bool {
   every other: Color {
     other == color
       or spots.count(spot => spot.paint == color) > spots.count(spot => spot.paint == other)
@@ -48,7 +48,7 @@ fn cell_of(coordinate: F64) -> Int { (coordinate / spot_spacing).floor().to_int_
 // How many spots show this color.
 pub fn Coat.coverage(self, color: Color) -> Size { @spots.count(spot => spot.paint == color) }
 
-spec fn Spot.under(self, splash: Splash) -> Spot {
+pub spec fn Spot.under(self, splash: Splash) -> Spot {
   Spot { place: @place, paint: if splash.covers(@place) { splash.color } else { @paint } }
 }
 

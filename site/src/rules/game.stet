@@ -1,6 +1,7 @@
 // One try at one wall.
 import ./borders { Border, is_border }
-import ./coat { Coat }
+import ./coat { Coat, covers_most }
+import ./color { Color }
 import ./splash { Splash }
 import ./wall { Wall }
 
@@ -63,6 +64,29 @@ pub fn Game.land(edit self, splash: Splash) {
   spec was_over = old @is_finished() or old @splashes.size == old @balloons
   claim if was_over { identical(self, old self) } else { @splashes.size == old @splashes.size + 1 }
   claim identical(@wall, old @wall) and @balloons == old @balloons
+
+  // The splash that's kept for drawing is the one that lands, and it lands on every patch.
+  claim was_over or identical(@splashes, old @splashes + [splash])
+  claim was_over or every i, before in old @coats {
+    identical(@coats[i].spots, before.spots.map(spot => spot.under(splash)))
+  }
+
+  // Each patch takes the color that now covers most of it, and a tie leaves its color unchanged.
+  claim every coat in @coats {
+    every color: Color {
+      if covers_most(color, coat.spots) { coat.color == color }
+    }
+  }
+
+  claim every i, coat in @coats {
+    (any color: Color { covers_most(color, coat.spots) }) or coat.color == (old @coats)[i].color
+  }
+
+  // The player's work is safe: no patch goes bare again, and one that's missed keeps its color.
+  claim every i, before in old @coats { before.color is none or @coats[i].color is not none }
+  claim every i, before in old @coats {
+    (any spot in before.spots { splash.covers(spot.place) }) or @coats[i].color == before.color
+  }
 
   if @outcome() != :playing { return }
   for edit coat in @coats { coat.receive(splash) }
