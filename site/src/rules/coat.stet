@@ -23,14 +23,25 @@ pub spec fn covers_most(color: Color, spots: [Spot]) -> Bool {
   }
 }
 
+// The coat has a spot at each of the patch's places on the grid, and no others.
+pub spec fn Coat.is_on(self, patch: Polygon) -> Bool {
+  identical(@spots.map(spot => spot.place), places_in(patch))
+}
+
+pub spec fn Coat.is_bare(self) -> Bool {
+  @color is none and every spot in @spots { spot.paint is none }
+}
+
 pub fn Coat.bare(patch: Polygon) -> Coat {
-  claim result.color is none
+  claim result.is_bare() and result.is_on(patch)
 
   Coat { spots: places_in(patch).map(place => Spot { place }), color: none }
 }
 
 // All the patches use one grid, so every spot stands for the same area.
 fn places_in(patch: Polygon) -> List<Point> {
+  claim every place in result { patch.contains(place) }
+
   bounds = patch.bounds()
   var places = List<Point>()
   for row in cell_of(bounds.top)..=cell_of(bounds.bottom) {

@@ -16,8 +16,13 @@ pub type Game {
 }
   claim @coats.size == @wall.patches.size
   claim @splashes.size <= @balloons
+  claim every i, coat in @coats { coat.is_on(@wall.patches[i]) }
 
 pub fn Game.new(take wall: Wall, balloons: Size) -> Game {
+  claim identical(result.wall, old wall)
+  claim result.balloons == balloons and result.splashes.is_empty()
+  claim every coat in result.coats { coat.is_bare() }
+
   Game { coats: wall.patches.map(patch => Coat.bare(patch)), wall, balloons }
 }
 

@@ -1,5 +1,6 @@
 import ./color { Color }
 import ./polygon { Polygon }
+import ./quilt
 import ./samples
 
 fn window_game(balloons: Size) -> Game {
@@ -35,6 +36,21 @@ test "the game is lost when the balloons run out, and nothing more lands" {
   game.fill(0, :red)
   game.fill(1, :blue)
   expect game.outcome() == :lost and game.painted_count() == 1
+}
+
+test "each spot of the grid counts for exactly one patch" {
+  game = Game(quilt.generate(each(0..3), each(1, 6, 30)), 1)
+  var owners = List.filled(280 * 160, 0)
+  for coat in game.coats {
+    expect not coat.spots.is_empty()
+    for spot in coat.spots {
+      (column, row) = (spot.place.x.to_int_clamped() / 3, spot.place.y.to_int_clamped() / 3)
+      expect (spot.place.x, spot.place.y) == (F64(3 * column) + 1.5, F64(3 * row) + 1.5)
+      owners[280 * row + column] += 1
+    }
+  }
+
+  expect owners.all(count => count == 1)
 }
 
 // The model divides the window into 4 by 4 squares, and a block covers some of them.
