@@ -15,6 +15,8 @@ pub type Coat { pub readonly spots: List<Spot>, pub readonly color: Color? }
   claim every color: Color {
     if covers_most(color, @spots) { @color == color }
   }
+  // A patch has a color exactly when there's paint on it.
+  claim (@color is none) == (every spot in @spots { spot.paint is none })
 
 pub spec fn covers_most(color: Color, spots: [Spot]) -> Bool {
   every other: Color {

@@ -2,6 +2,7 @@
 import ./borders { Border, is_border }
 import ./coat { Coat, covers_most }
 import ./color { Color }
+import ./point { Point }
 import ./splash { Splash }
 import ./wall { Wall }
 
@@ -17,6 +18,15 @@ pub type Game {
   claim @coats.size == @wall.patches.size
   claim @splashes.size <= @balloons
   claim every i, coat in @coats { coat.is_on(@wall.patches[i]) }
+  // The paint that's counted is the paint that's drawn: each spot shows the newest splash over it.
+  claim every coat in @coats {
+    every spot in coat.spots { spot.paint == paint_at(spot.place, @splashes) }
+  }
+
+spec fn paint_at(place: Point, splashes: [Splash]) -> Color? {
+  newest = try splashes.last()
+  if newest.covers(place) { newest.color } else { paint_at(place, splashes[..splashes.size - 1]) }
+}
 
 pub fn Game.new(take wall: Wall, balloons: Size) -> Game {
   claim identical(result.wall, old wall)
