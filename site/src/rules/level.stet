@@ -49,5 +49,17 @@ pub fn Level.next_splash(self, game: Game, color: Color, aim: Aim) -> Splash {
 
 // The stars for a wall that was finished with this many balloons.
 pub fn Level.stars(self, used: Int) -> Int {
+  claim 1 <= result <= 3
+  claim (result == 3) == (used <= @par)
+
+  // A second star is for going over par by no more than the balloons that are left.
+  claim if @par < used { (result == 2) == (used - @par <= @balloons - used) }
+
   if used <= @par { 3 } else if used <= (@par + @balloons) / 2 { 2 } else { 1 }
+}
+
+pub proof fn fewer_balloons_never_cost_a_star(level: Level, fewer: Int, more: Int) {
+  require fewer <= more
+
+  claim level.stars(fewer) >= level.stars(more)
 }
