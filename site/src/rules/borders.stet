@@ -1,4 +1,5 @@
 // Which patches are neighbors.
+import ./point { Point }
 import ./polygon { Edge, Polygon }
 
 // Two neighbors, by their positions in the wall's list of patches.
@@ -10,8 +11,22 @@ fn is_shared(edge: Edge, others: [Edge]) -> Bool {
 }
 
 pub fn shared_edges(a: Polygon, b: Polygon) -> List<Edge> {
+  // The line that flashes is all of the border and nothing else, so neighbors always have one.
+  claim every edge: Edge {
+    result.has(edge)
+      == (edge.from != edge.to and runs(a, edge.from, edge.to) and runs(b, edge.to, edge.from))
+  }
+
+  claim result.is_empty() == not share_an_edge(a, b)
+
   others = b.edges()
   a.edges().filter(edge => is_shared(edge, others))
+}
+
+// The outline goes straight from one of these corners to the other.
+spec fn runs(outline: Polygon, from: Point, to: Point) -> Bool {
+  corners = outline.corners
+  any i in 0..corners.size { corners[i] == from and corners[after(i, corners.size)] == to }
 }
 
 // Two corners that follow each other in one outline also follow each other, backward, in the other.
@@ -46,12 +61,18 @@ pub spec fn is_border(pair: Border, patches: [Polygon]) -> Bool {
   pair.second < patches.size and share_an_edge(patches[pair.first], patches[pair.second])
 }
 
+pub spec fn has_no_repeats(borders: [Border]) -> Bool {
+  every pair: Border { borders.count(border => border == pair) <= 1 }
+}
+
 pub fn find_borders(patches: [Polygon]) -> List<Border> {
   claim every pair: Border { result.has(pair) == is_border(pair, patches) }
+  claim has_no_repeats(result)
 
   var borders = List<Border>()
   for second in 0..patches.size {
     for first in 0..second {
+      invariant has_no_repeats(borders)
       invariant every pair: Border {
         is_done = pair.second < second or (pair.second == second and pair.first < first)
         borders.has(pair) == (is_done and is_border(pair, patches))

@@ -1,5 +1,5 @@
 // One try at one wall.
-import ./borders { Border, is_border }
+import ./borders { Border, has_no_repeats, is_border }
 import ./coat { Coat, covers_most }
 import ./color { Color }
 import ./point { Point }
@@ -48,6 +48,8 @@ pub fn Game.clashes(self) -> List<Border> {
         and @coats[pair.first].color is some(color)
         and @coats[pair.second].color == color)
   }
+
+  claim has_no_repeats(result)
 
   @wall.borders.filter(border => @is_clash(border))
 }

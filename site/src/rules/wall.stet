@@ -1,5 +1,5 @@
 // A wall: its patches, their borders, and a way to color them.
-import ./borders { Border, find_borders, is_border }
+import ./borders { Border, find_borders, has_no_repeats, is_border }
 import ./color { Color }
 import ./polygon { Polygon }
 
@@ -9,6 +9,7 @@ pub type Wall {
   pub readonly answer: List<Color>,
 }
   claim every pair: Border { @borders.has(pair) == is_border(pair, @patches) }
+  claim has_no_repeats(@borders)
   // No wall exists without an answer, which colors every patch differently from its neighbors.
   claim @answer.size == @patches.size
   claim every border in @borders {
