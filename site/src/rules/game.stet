@@ -36,9 +36,17 @@ pub fn Game.new(take wall: Wall, balloons: Size) -> Game {
   Game { coats: wall.patches.map(patch => Coat.bare(patch)), wall, balloons }
 }
 
-pub fn Game.balloons_left(self) -> Size { @balloons - @splashes.size }
+pub fn Game.balloons_left(self) -> Size {
+  claim result + @splashes.size == @balloons
 
-pub fn Game.painted_count(self) -> Size { @coats.count(coat => coat.color is not none) }
+  @balloons - @splashes.size
+}
+
+pub fn Game.painted_count(self) -> Size {
+  claim result + @coats.count(coat => coat.color is none) == @wall.patches.size
+
+  @coats.count(coat => coat.color is not none)
+}
 
 // The borders that have the same color on both sides. Two bare patches don't clash.
 pub fn Game.clashes(self) -> List<Border> {
@@ -69,6 +77,9 @@ spec fn Game.is_finished(self) -> Bool {
 pub fn Game.outcome(self) -> Outcome {
   claim (result == :won) == @is_finished()
   claim (result == :lost) == (not @is_finished() and @splashes.size == @balloons)
+
+  // The answer that's shown after a loss would have won.
+  claim if every i, coat in @coats { coat.color == @wall.answer[i] } { result == :won }
 
   is_painted = @coats.all(coat => coat.color is not none)
   if is_painted and not @wall.borders.any(border => @is_clash(border)) { return :won }

@@ -28,6 +28,8 @@ pub const tour: List<Level> = [
 
 // A wall that's off the tour, whichever `pick` is.
 pub fn surprise(pick: u32) -> Level {
+  claim result.number() is none
+
   seed = tour.size + 1 + pick
   Level { seed, name: "A Surprise Wall", patches: 20, balloons: 22, par: 17 }
 }
@@ -40,10 +42,17 @@ pub fn Level.next(self) -> Level? { tour.get(try @number()) }
 
 pub fn Level.wall(self) -> Wall { quilt.generate(@seed, @patches) }
 
-pub fn Level.new_game(self) -> Game { Game(@wall(), @balloons) }
+pub fn Level.new_game(self) -> Game {
+  claim identical(result.wall, @wall())
+  claim result.balloons == @balloons and result.splashes.is_empty()
+
+  Game(@wall(), @balloons)
+}
 
 // The balloons come in the same order on every try, so the same throws give the same result.
 pub fn Level.next_splash(self, game: Game, color: Color, aim: Aim) -> Splash {
+  claim result.color == color
+
   Splash(color, aim, @seed * 100 + game.splashes.size)
 }
 
