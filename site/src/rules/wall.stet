@@ -20,6 +20,15 @@ pub type Wall {
 pub fn Wall.of_patches(take patches: List<Polygon>) -> Wall? {
   claim if result is some(wall) { identical(wall.patches, old patches) }
 
+  // Patches are refused only if every way to color them has a clash.
+  claim if result is none {
+    every colors: List<Color> {
+      colors.size != old patches.size or any pair: Border {
+        is_border(pair, old patches) and colors[pair.first] == colors[pair.second]
+      }
+    }
+  }
+
   borders = find_borders(patches)
   answer = try complete_answer([], patches.size, borders)
   Wall { patches, borders, answer }
@@ -32,16 +41,30 @@ spec fn has_no_clash(colors: [Color], borders: [Border]) -> Bool {
   }
 }
 
+spec fn completes(answer: [Color], colors: [Color], patch_count: Size, borders: [Border]) -> Bool {
+  colors.size <= answer.size == patch_count
+    and has_no_clash(answer, borders)
+    and every i, color in colors { answer[i] == color }
+}
+
 // Tries each color on the next patch, and backs up when a later patch has none left.
 fn complete_answer(colors: [Color], patch_count: Size, borders: [Border]) -> List<Color>? {
   proved require colors.size <= patch_count and has_no_clash(colors, borders)
   claim if result is some(answer) { answer.size == patch_count and has_no_clash(answer, borders) }
+  claim if result is none {
+    every answer: List<Color> { not completes(answer, colors, patch_count, borders) }
+  }
 
   next = colors.size
   if next == patch_count { return colors }
 
   // Trying the rarest color first gives an answer that uses all four buckets about equally.
-  for color in Color.all.sorted_by(choice => colors.count(used => used == choice)) {
+  choices = Color.all.sorted_by(choice => colors.count(used => used == choice))
+  for tried, color in choices {
+    invariant every answer: List<Color> {
+      if completes(answer, colors, patch_count, borders) { not choices[..tried].has(answer[next]) }
+    }
+
     if borders.any(border => border.second == next and colors[border.first] == color) { continue }
     if complete_answer(colors + [color], patch_count, borders) is some(answer) { return answer }
   }
