@@ -1,0 +1,154 @@
+#!/usr/bin/env node
+// Looks at the built page's pixels, since a page test can't see colors or animations.
+// The first wall's patches lie like this:  0 2 4
+//                                          1 3 5
+import assert from "node:assert/strict";
+import { withBuiltSite } from "./support/chromium.mjs";
+
+const borders = ["0-1", "0-2", "0-3", "1-3", "2-3", "2-4", "3-4", "3-5", "4-5"];
+
+// A picture is taken at each of these times, in milliseconds. They're uneven, so that they can't
+// all fall at the same point of a flash.
+const moments = [0, 170, 480, 790];
+
+const isWhite = (pixel) => pixel.every((channel) => channel > 230);
+const isDark = (pixel) => pixel.every((channel) => channel < 90);
+const distance = (a, b) => Math.hypot(...a.map((part, i) => part - b[i]));
+
+function toScreen(tab, places) {
+  return tab.run((places) => {
+    const matrix = document.querySelector("#scene").getScreenCTM();
+    return places.map(([x, y]) => new DOMPoint(x, y).matrixTransform(matrix).toJSON());
+  }, places);
+}
+
+async function lob(tab, bucket, place) {
+  const landed = await tab.run(() => document.querySelectorAll(".dry .splash").length);
+  await tab.run((name) => document.querySelector(`button[aria-label=${name}]`).click(), bucket);
+  const [{ x, y }] = await toScreen(tab, [place]);
+  for (const type of ["mousePressed", "mouseReleased"]) {
+    await tab.send("Input.dispatchMouseEvent", { type, x, y, button: "left", clickCount: 1 });
+  }
+
+  // The pointer leaves the wall, so that the aim's outline hides nothing.
+  await tab.send("Input.dispatchMouseEvent", { type: "mouseMoved", x: 1, y: 1 });
+  await tab.until((count) => document.querySelectorAll(".dry .splash").length > count, landed);
+}
+
+// The pixels at these places of the wall, once every animation that ends has ended. The others are
+// wound to `moment` by hand, so a slow machine sees the same as a fast one.
+async function pixelsAt(tab, places, moment = 0) {
+  await tab.run((moment) => {
+    for (const animation of document.getAnimations()) {
+      if (animation.playState !== "running") continue;
+      if (animation.effect.getComputedTiming().endTime < Infinity) animation.finish();
+      else Object.assign(animation, { playbackRate: 0, currentTime: moment });
+    }
+  }, moment);
+
+  const { data } = await tab.send("Page.captureScreenshot");
+  const readPixels = async (png, points) => {
+    const bytes = Uint8Array.from(atob(png), (letter) => letter.charCodeAt(0));
+    const picture = await createImageBitmap(new Blob([bytes]));
+    const pen = new OffscreenCanvas(picture.width, picture.height).getContext("2d");
+    pen.drawImage(picture, 0, 0);
+    return points.map(({ x, y }) => [...pen.getImageData(x, y, 1, 1).data.slice(0, 3)]);
+  };
+
+  return tab.run(readPixels, data, await toScreen(tab, places));
+}
+
+// Each border's edges, from the patches' own outlines. Those that end at a third patch are left
+// out, since another border's line may lie over them.
+async function findEdges(tab) {
+  const outlines = await tab.run(() =>
+    [...document.querySelectorAll(".patch")].map((patch) =>
+      patch.getAttribute("d").slice(1, -1).split(" "),
+    ),
+  );
+
+  const ownersOf = (corner) =>
+    outlines.flatMap((outline, i) => (outline.includes(corner) ? [i] : [])).join("-");
+  return borders.flatMap((border) => {
+    const outline = outlines[parseInt(border)];
+    return outline
+      .map((corner, i) => [outline.at(i - 1), corner])
+      .filter((ends) => ends.every((corner) => ownersOf(corner) === border))
+      .map((ends) => ({ border, ends: ends.map((corner) => corner.split(",").map(Number)) }));
+  });
+}
+
+// `frames` has the pixels along one edge, at each moment.
+function describeEdge(frames) {
+  const [first] = frames;
+  const change = Math.max(...frames.flatMap((row) => row.map((it, i) => distance(it, first[i]))));
+  if (change > 100) return "flashing";
+  if (change > 10) return "faintly flashing";
+  if (first.every(isDark)) return "plain";
+  return first.some(isWhite) && first.some(isDark) ? "dashed" : "unclear";
+}
+
+// Every edge of each border has to look as `looks` says, or plain if it isn't named there.
+async function expectBorders(tab, looks) {
+  const samples = 20;
+  const edges = await findEdges(tab);
+  const places = edges.flatMap(({ ends: [from, to] }) =>
+    Array.from({ length: samples }, (_, step) =>
+      from.map((start, axis) => start + ((to[axis] - start) * step) / samples),
+    ),
+  );
+
+  const frames = [];
+  for (const moment of moments) frames.push(await pixelsAt(tab, places, moment));
+  const seen = edges.map(({ border }, i) => {
+    const look = describeEdge(frames.map((row) => row.slice(i * samples, (i + 1) * samples)));
+    return `${border} is ${look}`;
+  });
+
+  const expected = borders.map((border) => `${border} is ${looks[border] ?? "plain"}`);
+  assert.deepEqual([...new Set(seen)], expected);
+}
+
+function nameOfColor([red, green, blue]) {
+  if (red > green + 60 && red > blue + 60) return "red";
+  if (red > blue + 60 && green > blue + 60) return "yellow";
+  if (green > red + 60 && green > blue) return "green";
+  return blue > red + 60 ? "blue" : "bare";
+}
+
+// No splash of this game reaches these places, so they show each patch's own color.
+async function expectPatches(tab, colors) {
+  const places = [[20, 20], [20, 460], [400, 20], [450, 460], [820, 20], [820, 460]];
+  assert.equal((await pixelsAt(tab, places)).map(nameOfColor).join(" "), colors);
+}
+
+function setMotion(tab, value) {
+  const features = [{ name: "prefers-reduced-motion", value }];
+  return tab.send("Emulation.setEmulatedMedia", { features });
+}
+
+await withBuiltSite(async (tab) => {
+  await tab.until(() => document.querySelectorAll(".patch").length === 6);
+  await setMotion(tab, "no-preference");
+
+  console.log("A clashing border flashes from end to end, and no other does.");
+  await lob(tab, "Red", [150, 310]);
+  await expectPatches(tab, "red red bare bare bare bare");
+  await expectBorders(tab, { "0-1": "flashing" });
+
+  console.log("Two clashes both flash.");
+  await lob(tab, "Blue", [720, 100]);
+  await lob(tab, "Blue", [730, 360]);
+  await expectBorders(tab, { "0-1": "flashing", "4-5": "flashing" });
+
+  console.log("With reduced motion, they're dashed and still.");
+  await setMotion(tab, "reduce");
+  await expectBorders(tab, { "0-1": "dashed", "4-5": "dashed" });
+  await setMotion(tab, "no-preference");
+
+  console.log("A clash that's mended stops flashing.");
+  await lob(tab, "Green", [150, 120]);
+  await lob(tab, "Yellow", [450, 330]);
+  await expectPatches(tab, "green red bare yellow blue blue");
+  await expectBorders(tab, { "4-5": "flashing" });
+});
