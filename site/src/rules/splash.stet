@@ -26,6 +26,7 @@ pub type Splash {
   pub readonly droplets: List<Droplet> = [],
   body_bounds: Bounds,
 }
+  claim identical(@body_bounds, @body.bounds())
 
 pub fn Splash.of_shape(color: Color, take body: Polygon) -> Splash {
   Splash { color, body_bounds: body.bounds(), body }

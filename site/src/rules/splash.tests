@@ -28,6 +28,75 @@ test "a glancing arc makes a long streak that drips" (balloon: Int) {
   }
 }
 
+test "even a steep lob is lopsided" (balloon: Int) {
+  reaches = Splash(:red, Aim(middle), balloon).body.corners.map(it => it.distance_to(middle))
+  half = reaches.size / 2
+  expect List.filled_by(half, i => reaches[i] - reaches[i + half]).any(gap => gap.abs() > 10.0)
+}
+
+// These go past the wall's sides and the longest sweep, as a player's hand can.
+type Coordinate = Int where -100 <= it <= 940
+type Pull = Int where -400 <= it <= 400
+type Throw { x: Coordinate, y: Coordinate, across: Pull, down: Pull, balloon: Int }
+
+fn Throw.aim(self) -> Aim {
+  Aim(Point(F64(@x), F64(@y)), sweep: Point(F64(@across), F64(@down)))
+}
+
+test "a throw paints the whole line that it was aimed along" (throw: Throw) {
+  aim = throw.aim()
+  splash = Splash(:red, aim, throw.balloon)
+  for step in 0..=20 {
+    expect splash.covers(aim.target + aim.sweep * (F64(step) / 20.0))
+  }
+}
+
+// A browser fills the points that an outline winds around, where the game counts crossings.
+fn is_filled(corners: [Point], point: Point) -> Bool {
+  var turned = 0.0
+  for i, corner in corners {
+    (a, b) = (corner - point, corners[(i + 1) % corners.size] - point)
+    turned += (a.x * b.y - a.y * b.x).atan2(a.x * b.x + a.y * b.y)
+  }
+
+  turned.abs() > pi
+}
+
+fn is_within(radius: F64, offset: Point) -> Bool {
+  offset.x * offset.x + offset.y * offset.y <= radius * radius
+}
+
+// Whether the splash's picture has paint here. This uses none of the game's geometry.
+fn is_drawn(splash: Splash, point: Point) -> Bool {
+  for drip in splash.drips {
+    nearest = Point(drip.run.from.x, point.y.clamp(drip.run.from.y, drip.run.to.y))
+    if is_within(drip.radius, point - nearest) { return true }
+  }
+
+  splash.droplets.any(droplet => is_within(droplet.radius, point - droplet.center))
+    or is_filled(splash.body.corners, point)
+}
+
+// Points just inside a circle, and just outside it.
+fn around(center: Point, radius: F64) -> List<Point> {
+  [0.95, 1.05].flat_map(share => {
+    List.filled_by(4, side => center + Point.at_angle(0.1 + F64(side) * pi / 2.0) * radius * share)
+  })
+}
+
+test "a splash covers just what its picture does, up to the rim of each part" (throw: Throw) {
+  splash = Splash(:red, throw.aim(), throw.balloon)
+  var points = splash.body.corners.flat_map(corner => around(corner, 0.5)[..4])
+  for droplet in splash.droplets { points += around(droplet.center, droplet.radius) }
+  for drip in splash.drips {
+    for share in [0.0, 0.7, 1.0] {
+      points += around(drip.run.from.toward(drip.run.to, share), drip.radius)
+    }
+  }
+
+  for point in points { expect splash.covers(point) == is_drawn(splash, point) }
+}
+
 test "each balloon has its own shape, and keeps it" {
   expect Splash(:red, Aim(middle), 1) == Splash(:red, Aim(middle), 1)
   expect Splash(:red, Aim(middle), 1).body != Splash(:red, Aim(middle), 2).body
