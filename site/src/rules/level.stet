@@ -8,6 +8,7 @@ import ./wall { Wall }
 
 // `par` is the most balloons that earn three stars.
 pub data Level { key seed: Int, name: Text, patches: PatchCount, balloons: Size, par: Size }
+  where par <= balloons
 
 // A wall's seed is its number. The last four have fewer balloons than patches, so some splashes
 // have to do two jobs.
