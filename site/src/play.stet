@@ -21,6 +21,11 @@ pub var bucket = Color.red
 pub var flight: Flight? = none
 pub var shows_answer = false
 
+// The answer isn't given away while the wall can still be won, and no balloon flies after the end.
+tested claim if @shows_answer { @game.outcome() == :lost }
+tested claim if @flight is not none { @game.outcome() == :playing }
+tested claim @game.balloons == @level.balloons and @game.coats.size == @level.patches
+
 pub live patch_colors = if @shows_answer {
   @game.wall.answer.map(color => some(color))
 } else {

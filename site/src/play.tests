@@ -1,7 +1,7 @@
 import test_tabs { css, open_tab, wait }
 import ./rules/level { tour }
 import ./rules/solutions
-import ./steps { figures, lob, paint_first_wall, patch_colors, point_at }
+import ./steps { figures, lob, paint_first_wall, patch_colors, point_at, throw }
 
 with test_tabs
 
@@ -85,18 +85,11 @@ test "a recorded game on a phone shows, after each throw, just what the rules sa
   set_time_limit(120s)
   tab = open_tab("/")
   tab.resize(390, 760)
-  tab.set_frame_rate(10)
   tab.click("Choose a wall")
   tab.click(css("#wall-4"))
   var expected = tour[3].new_game()
   for (color, aim) in solutions.for_wall(4) {
-    tab.click(color.label)
-    point_at(tab, aim.target.x, aim.target.y)
-    tab.pointer_down()
-    point_at(tab, aim.target.x + aim.sweep.x, aim.target.y + aim.sweep.y)
-    tab.pointer_up()
-    wait(1s)
-
+    throw(tab, color, aim)
     expected.land(tour[3].next_splash(expected, color, aim))
     expect patch_colors(tab) == expected.coats.map(coat => coat.color?.name else "none").join(" ")
     expect tab.count(css(".clash")) == expected.clashes().size

@@ -1,5 +1,7 @@
 // What the page tests do to the page, and read back from it.
 import test_tabs { BrowserTab, css, wait }
+import ./rules/aim { Aim }
+import ./rules/color { Color }
 import ./rules/point { Point }
 import ./rules/polygon { Polygon }
 
@@ -21,6 +23,16 @@ pub fn lob(tab: BrowserTab, bucket: Str, x: F64, y: F64) {
   tab.click(bucket)
   point_at(tab, x, y)
   tab.pointer_down()
+  tab.pointer_up()
+  wait(1s)
+}
+
+pub fn throw(tab: BrowserTab, color: Color, aim: Aim) {
+  tab.set_frame_rate(10)
+  tab.click(color.label)
+  point_at(tab, aim.target.x, aim.target.y)
+  tab.pointer_down()
+  point_at(tab, aim.target.x + aim.sweep.x, aim.target.y + aim.sweep.y)
   tab.pointer_up()
   wait(1s)
 }
