@@ -1,5 +1,6 @@
 import math { pi }
 import test_tabs { BrowserTab, css, open_tab, wait }
+import ./rules/color { Color }
 import ./rules/level { tour }
 import ./rules/point { Point }
 import ./steps { drawn_polygon, figures, lob, patch_colors, point_at }
@@ -20,6 +21,13 @@ fn let_go(tab: BrowserTab) {
   wait(1s)
 }
 
+fn drawn_circle(tab: BrowserTab, selector: Str) -> (Point, F64) {
+  circle = css(selector)
+  [x, y, radius] = ["cx", "cy", "r"].filter_map(name => tab.attribute(circle, name)?.to_float())
+    else panic("that isn't a circle")
+  (Point(x, y), radius)
+}
+
 test "a drag makes a streak that drips, in just the shape that was outlined" {
   tab = open_tab("/")
   begin_streak(tab)
@@ -35,6 +43,27 @@ test "a drag makes a streak that drips, in just the shape that was outlined" {
     selector = ".dry .drip:nth-of-type({i + 1})"
     expect drawn_polygon(tab, selector).corners[1].distance_to(drip.run.to) < 0.2
     expect tab.attribute(css(selector), "stroke-width")?.to_float() == 2.0 * drip.radius
+  }
+}
+
+test "the paint that's drawn has the body and the droplets that are counted, oldest first" {
+  tab = open_tab("/")
+  var game = tour[0].new_game()
+  for color in [Color.blue, Color.red] {
+    lob(tab, color.label, 150, 120)
+    game.land(tour[0].next_splash(game, color, Aim(Point(150, 120))))
+  }
+
+  for i, splash in game.splashes {
+    layer = ".dry .splash:nth-child({i + 1}).paint-{splash.color.name}"
+    body = drawn_polygon(tab, "{layer} .body")
+    expect body.corners.size == splash.body.corners.size
+    for j, corner in splash.body.corners { expect body.corners[j].distance_to(corner) < 0.2 }
+    expect tab.count(css("{layer} circle")) == splash.droplets.size
+    for j, droplet in splash.droplets {
+      (center, radius) = drawn_circle(tab, "{layer} circle:nth-of-type({j + 1})")
+      expect center.distance_to(droplet.center) < 0.2 and radius == droplet.radius
+    }
   }
 }
 
@@ -111,10 +140,8 @@ fn drawn_share(tab: BrowserTab, color: Str) -> Text {
   }
 
   for n in 1..=tab.count(css(".dry .paint-{color} circle")) {
-    droplet = css(".dry .paint-{color} circle:nth-of-type({n})")
-    [x, y, radius] = ["cx", "cy", "r"].filter_map(name => tab.attribute(droplet, name)?.to_float())
-      else panic("a droplet isn't a circle")
-    if patch.contains(Point(x, y)) { area += pi * radius * radius }
+    (center, radius) = drawn_circle(tab, ".dry .paint-{color} circle:nth-of-type({n})")
+    if patch.contains(center) { area += pi * radius * radius }
   }
 
   "{(100.0 * area / patch.area()).to_fixed(0)}%"

@@ -1,5 +1,5 @@
 import test_tabs { css, open_tab, wait }
-import ./steps { figures, patch_colors, point_at }
+import ./steps { drawn_polygon, figures, patch_colors, point_at }
 
 with test_tabs
 
@@ -46,4 +46,18 @@ test "Escape calls off a drag" {
   tab.pointer_up()
   wait(1s)
   expect figures(tab) == "10 balloons left, 0 of 6 painted, 0 clashes"
+}
+
+test "the arrows don't move a drag, and Space in the middle of one throws just one balloon" {
+  tab = open_tab("/")
+  point_at(tab, 150, 120)
+  tab.pointer_down()
+  outlined = drawn_polygon(tab, ".sight .rim")
+  tab.press("right")
+  tab.press("space")
+  wait(1s)
+  tab.pointer_up()
+  wait(1s)
+  expect drawn_polygon(tab, ".dry .body") == outlined
+  expect figures(tab) == "9 balloons left, 1 of 6 painted, 0 clashes"
 }

@@ -26,6 +26,19 @@ test "a balloon paints nothing until it lands, and keeps the color that it was t
   expect patch_colors(tab) == "red none none none none none"
 }
 
+test "a balloon that's in the air when the tab is hidden lands once" {
+  tab = open_tab("/")
+  point_at(tab, 150, 120)
+  tab.pointer_down()
+  tab.pointer_up()
+  tab.hide()
+  wait(1m)
+  tab.show()
+  wait(1s)
+  expect figures(tab) == "9 balloons left, 1 of 6 painted, 0 clashes"
+  expect tab.count(css("#flying")) == 0
+}
+
 test "finishing a wall earns stars, stops the throwing, and leads to the next wall" {
   set_time_limit(120s)
   tab = open_tab("/")
