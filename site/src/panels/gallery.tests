@@ -112,6 +112,15 @@ test "picking the wall that's half painted keeps its paint" {
   expect figures(tab) == "9 balloons left, 1 of 6 painted, 0 clashes"
 }
 
+test "a double click on a wall's card opens that wall, and throws nothing at it" {
+  tab = open_tab("/")
+  tab.click("Choose a wall")
+  tab.point_at(css("#wall-6"), 50, 50)
+  tab.double_click(css("#wall-6"))
+  wait(1s)
+  expect figures(tab) == "18 balloons left, 0 of 16 painted, 0 clashes"
+}
+
 test "once the tour is over the page opens at a surprise, and each surprise is new" {
   all_won = tour.map(level => "[{level.seed},{level.par}]").join(",")
   tab = open_with_scores(`{"best":[` + all_won + `]}`)
