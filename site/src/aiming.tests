@@ -105,6 +105,47 @@ test "a press beside the wall, or with the right button, throws nothing" {
   expect figures(tab) == untouched
 }
 
+fn press_at(tab: BrowserTab, target: Str, x: F64, y: F64, is_touch: Bool) {
+  if is_touch {
+    tab.finger_down(target, x, y)
+    tab.finger_up()
+  } else {
+    tab.point_at(target, x, y)
+    tab.pointer_down()
+    tab.pointer_up()
+  }
+}
+
+test "pressing a button over the wall twice costs no balloon, but a later press there does" {
+  set_time_limit(120s)
+  is_touch = each(false, true)
+  tab = open_tab("/")
+  tab.resize(1280, 1000)
+  tab.set_frame_rate(10)
+  buttons: List<(Text, Text)> = [
+    ("How to play", "Close"),
+    ("Choose a wall", "Close"),
+    ("Choose a wall", "Surprise me"),
+    ("Choose a wall", css("#wall-2")),
+  ]
+
+  for (opener, button) in buttons {
+    tab.click(opener)
+    box = tab.bounding_box(button)
+    press_at(tab, button, 20, 15, is_touch)
+
+    // A hand doesn't come down twice on quite the same place.
+    for thrown in [0, 1] {
+      wait(200ms)
+      press_at(tab, css("main"), box.x + 28.0, box.y + 15.0, is_touch)
+      wait(1s)
+      expect tab.count(css(".dry .splash")) == thrown
+    }
+
+    tab.click("Start over")
+  }
+}
+
 test "a touch that's interrupted throws nothing" {
   tab = open_tab("/")
   tab.finger_down(css("#scene"), 150, 120)
