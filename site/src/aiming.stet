@@ -9,16 +9,24 @@ import ./scene/camera { near_bank, place_of }
 // A hand that wobbles less than this during a click still throws a steep lob.
 const wobble = 20.0
 
+// A press that follows a release this soon and this closely is the rest of a double click or tap.
+const double_press_milliseconds = 500.0
+const double_press_pixels = 30.0
+
 // Dragging back to the painter's bank calls the throw off.
 type Drag { pointer: Int, target: Point, is_called_off: Bool = false }
 
+// The place is in the window's pixels.
+type Release { place: Point, time_stamp: F64 }
+
 pub var aim: Aim? = none
 var drag: Drag? = none
+var last_release_elsewhere: Release? = none
 
 pub live is_called_off = @drag is some(drag) and drag.is_called_off
 
 pub fn press(event: PointerEvent) {
-  if event.button != 0 or @drag is not none { return }
+  if event.button != 0 or @drag is not none or began_elsewhere(event) { return }
   hover(event)
   if @aim is some(aim) { @drag = Drag { pointer: event.id, target: aim.target } }
 }
@@ -34,9 +42,22 @@ pub fn move(event: PointerEvent) {
 }
 
 pub fn release(event: PointerEvent) {
+  event.stop_propagation()  // The page takes any other release for one that's elsewhere.
   if @drag?.pointer != event.id { return }
   throw()
   hover(event)
+}
+
+pub fn release_elsewhere(event: PointerEvent) {
+  place = Point(event.client_x, event.client_y)
+  @last_release_elsewhere = Release { place, time_stamp: event.time_stamp }
+}
+
+// If the first half of a double click closes a dialog, the second falls on the wall behind it.
+fn began_elsewhere(event: PointerEvent) -> Bool {
+  first = @last_release_elsewhere else return false
+  event.time_stamp - first.time_stamp < double_press_milliseconds
+    and first.place.distance_to(Point(event.client_x, event.client_y)) < double_press_pixels
 }
 
 pub fn leave() {

@@ -5,9 +5,14 @@ import ./panels/tray { Tray }
 import ./panels/verdict { Verdict }
 import ./play
 import ./scene/scene { Scene }
+import ./aiming
 
 view Page() {
-  <main class="game light" on.keydown={keys.handle(event, keys.anywhere)}>
+  <main
+    class="game light"
+    on.keydown={keys.handle(event, keys.anywhere)}
+    on.pointerup={aiming.release_elsewhere(event)}
+  >
     <TopBar/>
     <Scene/>
     <Tray/>
