@@ -1,5 +1,5 @@
 import test_tabs { css, open_tab, wait }
-import ./steps { drawn_polygon, figures, patch_colors, point_at }
+import ./steps { drawn_polygon, figures, line_up_a_win, patch_colors, point_at }
 
 with test_tabs
 
@@ -24,6 +24,18 @@ test "holding Space throws just one balloon" {
   tab.key_repeat("space")
   wait(1s)
   expect tab.is_visible("9 balloons left")
+}
+
+test "holding Space on the winning throw doesn't skip the result" {
+  set_time_limit(120s)
+  tab = open_tab("/")
+  line_up_a_win(tab)
+  tab.focus(css("#scene"))
+  tab.key_down("space")
+  wait(1s)
+  tab.key_repeat("space")
+  tab.key_up("space")
+  expect tab.is_visible("What a wall!")
 }
 
 test "Space on a button presses it, and keys do nothing to the wall while the help is open" {

@@ -51,12 +51,20 @@ pub fn figures(tab: BrowserTab) -> Text {
   tab.texts(css("#balloons-left, #painted, #clashes")).join(", ")
 }
 
-// Finishes the first wall with six lobs.
-pub fn paint_first_wall(tab: BrowserTab) {
+// Throws five lobs at the first wall, and aims a sixth that will finish it.
+pub fn line_up_a_win(tab: BrowserTab) {
   lob(tab, "Red", 150, 120)
   lob(tab, "Blue", 150, 420)
   lob(tab, "Blue", 450, 80)
   lob(tab, "Yellow", 450, 350)
   lob(tab, "Red", 740, 80)
-  lob(tab, "Green", 730, 400)
+  tab.click("Green")
+  point_at(tab, 730, 400)
+}
+
+pub fn paint_first_wall(tab: BrowserTab) {
+  line_up_a_win(tab)
+  tab.pointer_down()
+  tab.pointer_up()
+  wait(1s)
 }
