@@ -1,5 +1,5 @@
 import test_tabs { css, open_tab, wait }
-import ./steps { drawn_polygon, figures, line_up_a_win, patch_colors, point_at }
+import ./steps { drawn_polygon, figures, line_up_a_win, lob, patch_colors, point_at }
 
 with test_tabs
 
@@ -36,6 +36,29 @@ test "holding Space on the winning throw doesn't skip the result" {
   tab.key_repeat("space")
   tab.key_up("space")
   expect tab.is_visible("What a wall!")
+}
+
+test "however a game ends, its result stays until a key is pressed afresh" {
+  set_time_limit(120s)
+  (is_won, key) = (each(false, true), each("space", "enter"))
+  tab = open_tab("/")
+  if is_won {
+    line_up_a_win(tab)
+  } else {
+    for _ in 0..9 { lob(tab, "Red", 150, 120) }
+  }
+
+  tab.press_in(css("#scene"), "space")
+  tab.key_down(key)
+  for _ in 0..5 {
+    wait(250ms)
+    tab.key_repeat(key)
+  }
+
+  tab.key_up(key)
+  expect tab.is_visible(if is_won { "What a wall!" } else { "Out of balloons" })
+  tab.press(key)
+  expect tab.count(css(".verdict, .splash")) == 0
 }
 
 test "Space on a button presses it, and keys do nothing to the wall while the help is open" {
