@@ -33,12 +33,18 @@ pub const on_the_wall: List<Command<Action>> = [
 var listener = Listener()
 
 pub fn handle(event: KeyEvent, commands: [Command<Action>]) {
+  // A Space that's still held from the last throw mustn't press the result's button.
+  if event.repeat and event.key == " " {
+    event.prevent_default()
+    return
+  }
+
   chosen = @listener.press(event, commands) else return
   match chosen {
     :pick(color) => play.pick(color)
     :move(step) => aiming.nudge(target_step: step)
     :stretch(step) => aiming.nudge(sweep_step: step)
-    :throw => if not event.repeat { aiming.throw() }
+    :throw => aiming.throw()
     :cancel => aiming.cancel()
     :help => sheets.open(:help)
   }
