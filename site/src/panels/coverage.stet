@@ -1,15 +1,16 @@
 // How much each color covers of the patch that's being aimed at.
 import ../aiming
 import ../play
+import ../rules/aim { Aim }
 import ../rules/coat { Coat }
 import ../rules/color { Color }
+import ../rules/wall { Wall }
 import ../scene/emblem { Emblem }
 
-live aimed_patch = find_aimed_patch()
+live aimed_patch = if aiming.aim is some(aim) { patch_under(aim, play.game.wall) } else { none }
 
-fn find_aimed_patch() -> Size? {
-  target = try aiming.aim?.target
-  play.game.wall.patches.find_where(patch => patch.contains(target))
+fn patch_under(aim: Aim, wall: Wall) -> Size? {
+  wall.patches.find_where(patch => patch.contains(aim.target))
 }
 
 fn share_of(coat: Coat, color: Color) -> Text {
