@@ -9,8 +9,10 @@ import ../scene/emblem { Emblem }
 
 live aimed_patch = if aiming.aim is some(aim) { patch_under(aim, play.game.wall) } else { none }
 
+// A target on the wall's very side may be on a patch's outline, and inside none.
 fn patch_under(aim: Aim, wall: Wall) -> Size? {
   wall.patches.find_where(patch => patch.contains(aim.target))
+    else wall.patches.find_where(patch => patch.distance_to_outline(aim.target) < 1e-6)
 }
 
 fn share_of(coat: Coat, color: Color) -> Text {
