@@ -1,3 +1,4 @@
+import ./point { Point }
 import ./solutions
 
 test "every wall of the tour can be finished with three stars" {
@@ -67,6 +68,17 @@ test "a surprise wall can be finished with three stars" {
     game = play_in_pairs(level, streaks)
     game.outcome() == :won and level.stars(game.splashes.size) == 3
   })
+}
+
+test "a patch that only drips have reached takes the color that covers more of it" {
+  level = tour[0]
+  var game = level.new_game()
+
+  // As they're drawn, the red drips cover 390 square units of patch 3, and the blue ones 660.
+  game.land(level.next_splash(game, :red, Aim(Point(400, 120), sweep: Point(140, 0))))
+  expect game.coats[3].color == :red
+  game.land(level.next_splash(game, :blue, Aim(Point(340, 120), sweep: Point(200, 0))))
+  expect game.coats[3].color == :blue
 }
 
 test "each throw of a game has a new balloon, and another try has the same ones" {
