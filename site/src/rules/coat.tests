@@ -1,3 +1,5 @@
+import ./aim { Aim }
+
 // The patch is a single row of ten spots.
 fn bare_strip() -> Coat { Coat.bare(Polygon.rectangle(0, 0, 30, 3)) }
 
@@ -43,4 +45,29 @@ test "a tie between two other colors leaves the color too, even when none of it 
 test "the spots measure a patch's area closely" {
   triangle = Polygon { corners: [Point(10, 7), Point(200, 40), Point(61, 150)] }
   expect (F64(Coat.bare(triangle).spots.size) * 9.0 / triangle.area()).is_near(1.0, 0.01)
+}
+
+// The area that's counted for some paint, as a share of the area that it has.
+fn counted_share(paint: Polygon) -> F64 {
+  var coat = Coat.bare(paint)
+  coat.receive(Splash.of_shape(:red, paint))
+  F64(coat.coverage(:red)) * 9.0 / paint.area()
+}
+
+type Pull = Int where -280 <= it <= 280
+
+test "a splash's body and each of its drips count for about their area" (
+  across: Pull,
+  down: Pull,
+  balloon: Int,
+) {
+  splash = Splash(:red, Aim(Point(420, 240), sweep: Point(F64(across), F64(down))), balloon)
+  expect 0.97 < counted_share(splash.body) < 1.03
+  for drip in splash.drips {
+    (top, bottom) = (drip.run.from, drip.run.to)
+    strip = Polygon.rectangle(top.x - drip.radius, top.y, top.x + drip.radius, bottom.y)
+
+    // The smallest drip has only about 25 spots.
+    expect 0.85 < counted_share(strip) < 1.15
+  }
 }
