@@ -7,6 +7,10 @@ import ./splash { Splash }
 // Coverage is counted at spots this far apart. Counts are whole numbers, so a tie is exact.
 const spot_spacing = 3.0
 
+// Each row of spots is shifted by this share of the spacing. If they stood in columns, a drip would
+// count for too much or too little all the way down. The golden ratio spreads them most evenly.
+const row_shift = 0.618034
+
 // `paint` is the top layer, since newer paint hides what's under it.
 pub data Spot { place: Point, paint: Color? = none }
 
@@ -47,8 +51,9 @@ fn places_in(patch: Polygon) -> List<Point> {
   bounds = patch.bounds()
   var places = List<Point>()
   for row in cell_of(bounds.top)..=cell_of(bounds.bottom) {
+    shift = (0.5 + F64(row) * row_shift).floor_mod(1.0)
     for column in cell_of(bounds.left)..=cell_of(bounds.right) {
-      place = Point(F64(column) + 0.5, F64(row) + 0.5) * spot_spacing
+      place = Point(F64(column) + shift, F64(row) + 0.5) * spot_spacing
       if patch.contains(place) { places.push(place) }
     }
   }

@@ -40,12 +40,14 @@ test "the game is lost when the balloons run out, and nothing more lands" {
 
 test "each spot of the grid counts for exactly one patch" {
   game = Game(quilt.generate(each(0..3), each(1, 6, 30)), 1)
+  first_column = Coat.bare(Polygon.rectangle(0, 0, 3, 480)).spots
   var owners = List.filled(280 * 160, 0)
   for coat in game.coats {
     expect not coat.spots.is_empty()
     for spot in coat.spots {
       (column, row) = (spot.place.x.to_int_clamped() / 3, spot.place.y.to_int_clamped() / 3)
-      expect (spot.place.x, spot.place.y) == (F64(3 * column) + 1.5, F64(3 * row) + 1.5)
+      expect spot.place.y == F64(3 * row) + 1.5
+      expect spot.place.x.is_near(first_column[row].place.x + F64(3 * column), 1e-9)
       owners[280 * row + column] += 1
     }
   }

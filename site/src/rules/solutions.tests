@@ -22,11 +22,11 @@ const games: List<Text> = [
     yellow,40,310 yellow,790,350,-120,-40
     """,
   """
-    blue,540,280,-200,-100 green,140,200,210,60 red,570,460,50,-260 yellow,200,390 red,20,240
+    blue,550,280,-200,-100 green,140,200,210,60 red,570,460,50,-260 yellow,200,390 red,20,240
     yellow,620,320,-210,-130 green,800,40 blue,800,310 red,400,20
     """,
   """
-    green,650,110,-180,160 yellow,110,270 yellow,690,230,-140,-180 blue,460,250,-80,-210
+    green,640,110,-180,160 yellow,110,270 yellow,690,230,-140,-180 blue,460,250,-80,-210
     red,810,180 red,290,160 blue,820,450 green,240,50,40,50 blue,140,150,20,230
     yellow,230,380,0,80
     """,
@@ -36,7 +36,7 @@ const games: List<Text> = [
     red,750,130 yellow,650,10
     """,
   """
-    red,240,270,200,130 yellow,450,170,-180,-80 blue,230,220,180,-170 green,670,340,-40,-220
+    red,230,270,200,130 yellow,450,170,-180,-80 blue,230,220,180,-170 green,670,340,-40,-220
     red,620,150,160,30 blue,600,130,170,130 blue,390,450 green,300,290 blue,30,410 red,530,110
     green,130,80 blue,70,20
     """,
@@ -46,7 +46,7 @@ const games: List<Text> = [
     green,140,470 yellow,460,10 green,480,310 blue,190,290,40,-210 yellow,240,170
     """,
   """
-    green,460,350,220,-120 yellow,150,270,190,60 green,190,260 blue,400,140 red,800,280,-20,190
+    green,460,350,220,-120 yellow,150,260,190,60 green,190,260 blue,400,140 red,800,280,-20,190
     yellow,810,400 yellow,540,340 red,260,310,160,-220 blue,190,210 yellow,210,220,130,-10
     red,70,60 green,210,60 blue,780,10 yellow,710,20,-160,-20 blue,60,470,10,30
     """,
