@@ -13,3 +13,9 @@ test "the wall and the controls fit each screen, and none covers another" {
     expect box.y >= 0.0 and box.y + box.height <= F64(height)
   }
 }
+
+test "the buckets don't hide the tools on a small phone that's held sideways" {
+  tab = open_tab("/")
+  tab.resize(568, 260)
+  expect not tab.bounding_box(css(".buckets")).overlaps(tab.bounding_box(css(".tools")))
+}
