@@ -1,4 +1,6 @@
-import test_tabs { css, open_tab }
+import test_tabs { BrowserTab, css, open_blank_tab, open_tab }
+import ./rules/game { Outcome }
+import ./steps { lob, paint_first_wall }
 
 with test_tabs
 
@@ -18,4 +20,35 @@ test "the buckets don't hide the tools on a small phone that's held sideways" {
   tab = open_tab("/")
   tab.resize(568, 260)
   expect not tab.bounding_box(css(".buckets")).overlaps(tab.bounding_box(css(".tools")))
+}
+
+// The page may scroll, but whatever sticks out of it is cut off.
+fn expect_nothing_hidden(tab: BrowserTab, width: Int, height: Int) {
+  tab.resize(width, height)
+  page = tab.bounding_box(css("main"))
+  boxes = tab.bounding_boxes(css("#patches, h1, #wall-name, .bucket, .panel, #hint"))
+  for i, box in boxes {
+    expect not boxes[..i].any(other => other.overlaps(box))
+    expect box.x >= 0.0 and box.x + box.width <= F64(width)
+    expect box.y >= page.y and box.y + box.height <= page.y + page.height
+  }
+
+  wall = tab.bounding_box(css("#patches"))
+  expect wall.y >= 0.0 and wall.y + wall.height <= F64(height)
+}
+
+test "no control is covered or cut off at any size, during a game or after it" {
+  set_time_limit(120s)
+  tab = open_blank_tab()
+  tab.add_touch_screen()  // Buttons are larger for fingers.
+  tab.visit("/")
+  match each(Outcome.playing, Outcome.won, Outcome.lost) {
+    :playing => {}
+    :won => paint_first_wall(tab)
+    :lost => for _ in 0..10 { lob(tab, "Red", 150, 120) }
+  }
+
+  for width in [320, 390, 568, 667, 844, 900, 1280] {
+    for height in [260, 300, 340, 400, 520, 800] { expect_nothing_hidden(tab, width, height) }
+  }
 }
