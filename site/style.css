@@ -24,6 +24,7 @@
   display: grid;
   grid-template: "bar" auto "scene" minmax(0, 1fr) "tray" auto / minmax(0, 1fr);
   height: 100dvh;
+  min-height: 30rem;
   overflow: clip;
   color: var(--ink);
 }
@@ -69,9 +70,15 @@
 
 .sheet-of-paper h2 { margin: 0; font-family: var(--font-heading); font-size: 1.4rem; }
 
-/* On a phone that's held sideways, the controls move beside the wall. */
+/* On a phone that's held sideways, the controls move beside the wall, and scroll if they must. */
 @media (max-height: 32rem) and (orientation: landscape) {
-  .game { grid-template: "scene bar" auto "scene tray" minmax(0, 1fr) / minmax(0, 1fr) 16rem; }
+  .game {
+    grid-template: "scene bar" auto "scene tray" 1fr / minmax(0, 1fr) 16rem;
+    height: auto;
+    min-height: 100dvh;
+  }
+
+  #scene { position: sticky; top: 0; height: 100dvh; }
   .game::before { content: ""; grid-area: 1 / 2 / 3 / 3; z-index: 1; background: #4a3e45; }
 }
 
