@@ -1,3 +1,4 @@
+import ./aiming
 import ./keys
 import ./panels/sheets { OpenSheet }
 import ./panels/top_bar { TopBar }
@@ -5,7 +6,6 @@ import ./panels/tray { Tray }
 import ./panels/verdict { Verdict }
 import ./play
 import ./scene/scene { Scene }
-import ./aiming
 
 view Page() {
   <main
