@@ -52,3 +52,17 @@ test "no control is covered or cut off at any size, during a game or after it" {
     for height in [260, 300, 340, 400, 520, 800] { expect_nothing_hidden(tab, width, height) }
   }
 }
+
+test "at 400% zoom the wall is wide enough to play, and every control can be reached" {
+  set_time_limit(120s)
+  tab = open_tab("/")
+  tab.resize(320, 256)
+  expect tab.bounding_box(css("#patches")).width >= 200.0
+  for button in ["Choose a wall", "Close", "Start over", "Turn sound off", "How to play", "Close"] {
+    tab.click(button)
+  }
+
+  paint_first_wall(tab)
+  tab.click("Next wall")
+  expect tab.is_visible("Wall 2 of 12: Baker's Yard")
+}
