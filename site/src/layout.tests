@@ -23,8 +23,7 @@ test "the buckets don't hide the tools on a small phone that's held sideways" {
 }
 
 // The page may scroll, but whatever sticks out of it is cut off.
-fn expect_nothing_hidden(tab: BrowserTab, width: Int, height: Int) {
-  tab.resize(width, height)
+fn expect_nothing_hidden(tab: BrowserTab, width: Int) {
   page = tab.bounding_box(css("main"))
   boxes = tab.bounding_boxes(css("#patches, h1, #wall-name, .bucket, .panel, #hint"))
   for i, box in boxes {
@@ -33,11 +32,23 @@ fn expect_nothing_hidden(tab: BrowserTab, width: Int, height: Int) {
     expect box.y >= page.y and box.y + box.height <= page.y + page.height
   }
 
-  wall = tab.bounding_box(css("#patches"))
-  expect wall.y >= 0.0 and wall.y + wall.height <= F64(height)
+  expect not tab.overflows_horizontally(css("html, header, .panel, .verdict button, #hint"))
 }
 
-test "no control is covered or cut off at any size, during a game or after it" {
+// The wall has to stay in view from one end of the controls to the other.
+fn expect_playable(tab: BrowserTab, width: Int, height: Int) {
+  tab.resize(width, height)
+  for distance in [2000.0, -2000.0] {
+    tab.scroll_by(css("#scene"), 0, distance)
+    wall = tab.bounding_box(css("#patches"))
+    expect wall.width >= 200.0
+    expect wall.y >= 0.0 and wall.y + wall.height <= F64(height)
+  }
+
+  expect_nothing_hidden(tab, width)
+}
+
+test "at any size the wall is playable and no control is hidden, during a game or after it" {
   set_time_limit(120s)
   tab = open_blank_tab()
   tab.add_touch_screen()  // Buttons are larger for fingers.
@@ -48,9 +59,23 @@ test "no control is covered or cut off at any size, during a game or after it" {
     :lost => for _ in 0..10 { lob(tab, "Red", 150, 120) }
   }
 
-  for width in [320, 390, 568, 667, 844, 900, 1280] {
-    for height in [260, 300, 340, 400, 520, 800] { expect_nothing_hidden(tab, width, height) }
+  // A scroll bar can leave just 305 pixels of 320.
+  for width in [305, 320, 390, 480, 568, 667, 844, 900, 1280] {
+    for height in [256, 260, 300, 340, 400, 473, 513, 520, 800] {
+      expect_playable(tab, width, height)
+    }
   }
+}
+
+type Width = Int where 320 <= it <= 1280
+type Height = Int where 256 <= it <= 800
+
+test "the wall with the longest name is playable in any window" (sizes: [(Width, Height); 8]) {
+  set_time_limit(120s)
+  tab = open_tab("/")
+  tab.click("Choose a wall")
+  tab.click(css("#wall-12"))
+  for (width, height) in sizes { expect_playable(tab, width, height) }
 }
 
 test "at 400% zoom the wall is wide enough to play, and every control can be reached" {
