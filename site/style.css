@@ -20,11 +20,11 @@
 .paint-green { --paint: var(--green); --tint: #69d2a0; --on-paint: white; }
 .paint-blue { --paint: var(--blue); --tint: #76a4f7; --on-paint: white; }
 
+/* The scene always gets 216 by 174 pixels, in which the wall is just over 200 wide. */
 .game {
   display: grid;
-  grid-template: "bar" auto "scene" minmax(0, 1fr) "tray" auto / minmax(0, 1fr);
-  height: 100dvh;
-  min-height: 30rem;
+  grid-template: "bar" auto "scene" minmax(174px, 1fr) "tray" auto / minmax(0, 1fr);
+  min-height: 100dvh;
   overflow: clip;
   color: var(--ink);
 }
@@ -34,6 +34,7 @@
   grid-area: scene;
   width: 100%;
   height: 100%;
+  contain: size;
   overflow: visible;
   touch-action: none;
   user-select: none;
@@ -70,14 +71,9 @@
 
 .sheet-of-paper h2 { margin: 0; font-family: var(--font-heading); font-size: 1.4rem; }
 
-/* On a phone that's held sideways, the controls move beside the wall, and scroll if they must. */
-@media (max-height: 32rem) and (orientation: landscape) {
-  .game {
-    grid-template: "scene bar" auto "scene tray" 1fr / minmax(0, 1fr) 16rem;
-    height: auto;
-    min-height: 100dvh;
-  }
-
+/* In a short window, the controls move beside the wall, and scroll if they must. */
+@media (max-height: 32rem) and (orientation: landscape), (max-height: 29.5rem) {
+  .game { grid-template: "scene bar" auto "scene tray" 1fr / minmax(216px, 1fr) minmax(0, 16rem); }
   #scene { position: sticky; top: 0; height: 100dvh; }
   .game::before { content: ""; grid-area: 1 / 2 / 3 / 3; z-index: 1; background: #4a3e45; }
 }

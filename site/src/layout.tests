@@ -1,3 +1,4 @@
+import random
 import test_tabs { BrowserTab, css, open_blank_tab, open_tab }
 import ./rules/game { Outcome }
 import ./steps { lob, paint_first_wall }
@@ -67,15 +68,15 @@ test "at any size the wall is playable and no control is hidden, during a game o
   }
 }
 
-type Width = Int where 320 <= it <= 1280
-type Height = Int where 256 <= it <= 800
-
-test "the wall with the longest name is playable in any window" (sizes: [(Width, Height); 8]) {
+test "the wall with the longest name is playable in any window" {
   set_time_limit(120s)
   tab = open_tab("/")
   tab.click("Choose a wall")
   tab.click(css("#wall-12"))
-  for (width, height) in sizes { expect_playable(tab, width, height) }
+  var rng = random.new(1)
+  for _ in 0..60 {
+    expect_playable(tab, 320 + rng.below(961), 256 + rng.below(545))
+  }
 }
 
 test "at 400% zoom the wall is wide enough to play, and every control can be reached" {

@@ -13,3 +13,8 @@ p {
 @media (max-width: 54rem), (max-height: 32rem) {
   p { height: 3.75em; font-size: 0.8rem; }
 }
+
+/* Beside the wall, it can take as many lines as a narrow column needs. */
+@media (max-width: 29.5rem) and (max-height: 29.5rem) {
+  p { height: auto; font-size: 0.7rem; }
+}

@@ -54,7 +54,7 @@
   .bucket { flex: 0 1 4.5rem; min-width: 0; }
 }
 
-@media (max-height: 32rem) and (orientation: landscape) {
+@media (max-height: 32rem) and (orientation: landscape), (max-height: 29.5rem) {
   .tray {
     grid-template: "buckets" "supply" "tally" "hint" / minmax(0, 1fr);
     gap: 0.3rem;
@@ -66,4 +66,12 @@
   .panel p { display: flex; }
   .rack { height: 1.1rem; }
   .buckets { margin-bottom: 0.25rem; }
+}
+
+/* The column beside the wall is narrow. */
+@media (max-width: 29.5rem) and (max-height: 29.5rem) {
+  .tray { align-content: start; padding: 0.25rem; }
+  .buckets { display: grid; grid-template-columns: repeat(2, minmax(0, 3rem)); gap: 0.2rem; }
+  .bucket { width: auto; padding: 0.1rem; border-radius: 0.6rem; }
+  .panel { height: auto; padding-inline: 0.25rem; font-size: 0.7rem; }
 }
