@@ -1,4 +1,5 @@
 import math { pi }
+import random
 import test_tabs { BrowserTab, css, open_tab, wait }
 import ./rules/color { Color }
 import ./rules/level { tour }
@@ -64,6 +65,50 @@ test "the paint that's drawn has the body and the droplets that are counted, old
       (center, radius) = drawn_circle(tab, "{layer} circle:nth-of-type({j + 1})")
       expect center.distance_to(droplet.center) < 0.2 and radius == droplet.radius
     }
+  }
+}
+
+fn drawn_circles(tab: BrowserTab, group: Str) -> List<(Point, F64)> {
+  count = tab.count(css("{group} circle"))
+  List.filled_by(count, i => drawn_circle(tab, "{group} circle:nth-of-type({i + 1})"))
+}
+
+test "the outline shows a droplet that will color the next patch" {
+  tab = open_tab("/")
+  point_at(tab, 520, 400)
+  patch = drawn_polygon(tab, "#patch-5")
+  expect not drawn_polygon(tab, ".sight .rim").corners.any(corner => patch.contains(corner))
+  expect drawn_circles(tab, ".sight").any(((center, radius)) => {
+    patch.contains(center) or patch.distance_to_outline(center) < radius
+  })
+
+  lob(tab, "Red", 520, 400)
+  expect figures(tab) == "9 balloons left, 2 of 6 painted, 1 clash"
+}
+
+fn drawn_drips(tab: BrowserTab, group: Str) -> List<(Text?, Text?)> {
+  List.filled_by(tab.count(css("{group} .drip")), i => {
+    drip = css("{group} .drip:nth-of-type({i + 1})")
+    (tab.attribute(drip, "d"), tab.attribute(drip, "stroke-width"))
+  })
+}
+
+test "each splash of a game has just the body, drips and droplets that were outlined" {
+  set_time_limit(120s)
+  tab = open_tab("/")
+  tab.set_frame_rate(10)
+  var rng = random.new(1)
+  for _ in 0..10 {
+    (x, y) = (840.0 * rng.float(), 480.0 * rng.float())
+    point_at(tab, x, y)
+    tab.pointer_down()
+    point_at(tab, 840.0 * rng.float(), 480.0 * rng.float())
+    body = drawn_polygon(tab, ".sight .rim")
+    (drips, droplets) = (drawn_drips(tab, ".sight"), drawn_circles(tab, ".sight"))
+    let_go(tab)
+    expect drawn_polygon(tab, ".wet .body") == body
+    expect drawn_drips(tab, ".wet") == drips and drawn_circles(tab, ".wet") == droplets
+    expect tab.count(css(".wet path, .wet circle")) == 1 + drips.size + 8
   }
 }
 

@@ -1,5 +1,4 @@
-// The outline of the splash that the player is about to make. It leaves out the droplets, which are
-// the luck of the throw.
+// The outline of the splash that the player is about to make.
 import ../aiming
 import ../play
 import ./arc
@@ -16,13 +15,16 @@ pub view Sight() {
   <g class="sight paint-{play.bucket.name}">
     <g class="shade" clip-path="url(#wall-face)">
       for i, drip in splash.drips key i {
-        <path d={paths.of_edges([drip.run])} stroke-width={2.0 * drip.radius}/>
+        <path class="drip" d={paths.of_edges([drip.run])} stroke-width={2.0 * drip.radius}/>
       }
       <path d={outline}/>
     </g>
     <polyline class="trail" points={trail.join(" ")}/>
     <path class="halo" d={outline}/>
     <path class="rim" d={outline}/>
+    for i, droplet in splash.droplets key i {
+      <circle class="droplet" cx={droplet.center.x} cy={droplet.center.y} r={droplet.radius}/>
+    }
     <path class="cross" d="M{paths.of_point(aim.target)}m-8 0h16m-8 -8v16"/>
   </g>
 }
