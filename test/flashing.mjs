@@ -4,6 +4,7 @@
 //                                          1 3 5
 import assert from "node:assert/strict";
 import { withBuiltSite } from "./support/chromium.mjs";
+import { distance, lob, pixelsAt } from "./support/wall.mjs";
 
 const borders = ["0-1", "0-2", "0-3", "1-3", "2-3", "2-4", "3-4", "3-5", "4-5"];
 
@@ -13,50 +14,6 @@ const moments = [0, 170, 480, 790];
 
 const isWhite = (pixel) => pixel.every((channel) => channel > 230);
 const isDark = (pixel) => pixel.every((channel) => channel < 90);
-const distance = (a, b) => Math.hypot(...a.map((part, i) => part - b[i]));
-
-function toScreen(tab, places) {
-  return tab.run((places) => {
-    const matrix = document.querySelector("#scene").getScreenCTM();
-    return places.map(([x, y]) => new DOMPoint(x, y).matrixTransform(matrix).toJSON());
-  }, places);
-}
-
-async function lob(tab, bucket, place) {
-  const landed = await tab.run(() => document.querySelectorAll(".dry .splash").length);
-  await tab.run((name) => document.querySelector(`button[aria-label=${name}]`).click(), bucket);
-  const [{ x, y }] = await toScreen(tab, [place]);
-  for (const type of ["mousePressed", "mouseReleased"]) {
-    await tab.send("Input.dispatchMouseEvent", { type, x, y, button: "left", clickCount: 1 });
-  }
-
-  // The pointer leaves the wall, so that the aim's outline hides nothing.
-  await tab.send("Input.dispatchMouseEvent", { type: "mouseMoved", x: 1, y: 1 });
-  await tab.until((count) => document.querySelectorAll(".dry .splash").length > count, landed);
-}
-
-// The pixels at these places of the wall, once every animation that ends has ended. The others are
-// wound to `moment` by hand, so a slow machine sees the same as a fast one.
-async function pixelsAt(tab, places, moment = 0) {
-  await tab.run((moment) => {
-    for (const animation of document.getAnimations()) {
-      if (animation.playState !== "running") continue;
-      if (animation.effect.getComputedTiming().endTime < Infinity) animation.finish();
-      else Object.assign(animation, { playbackRate: 0, currentTime: moment });
-    }
-  }, moment);
-
-  const { data } = await tab.send("Page.captureScreenshot");
-  const readPixels = async (png, points) => {
-    const bytes = Uint8Array.from(atob(png), (letter) => letter.charCodeAt(0));
-    const picture = await createImageBitmap(new Blob([bytes]));
-    const pen = new OffscreenCanvas(picture.width, picture.height).getContext("2d");
-    pen.drawImage(picture, 0, 0);
-    return points.map(({ x, y }) => [...pen.getImageData(x, y, 1, 1).data.slice(0, 3)]);
-  };
-
-  return tab.run(readPixels, data, await toScreen(tab, places));
-}
 
 // Each border's edges, from the patches' own outlines. Those that end at a third patch are left
 // out, since another border's line may lie over them.

@@ -1,0 +1,47 @@
+#!/usr/bin/env node
+// Looks at the outline's pixels, since a shape can be on the page and still not show.
+import assert from "node:assert/strict";
+import { withBuiltSite } from "./support/chromium.mjs";
+import { distance, lob, pixelsAt, toScreen } from "./support/wall.mjs";
+
+async function mouse(tab, type, place) {
+  const [{ x, y }] = await toScreen(tab, [place]);
+  await tab.send("Input.dispatchMouseEvent", { type, x, y, button: "left", clickCount: 1 });
+}
+
+// A place on each part of the outline, and how far the part reaches to either side of it.
+function findParts() {
+  return [...document.querySelectorAll(".sight .drip")].map((drip) => {
+    const { x, y } = drip.getPointAtLength(drip.getTotalLength());
+    return { name: "drip", x, y, radius: drip.getAttribute("stroke-width") / 2 };
+  });
+}
+
+// Aims a streak and calls it off. Each part has to have plainly changed a pixel across its width.
+async function expectStreakShows(tab, bucket, from, to) {
+  await tab.run((name) => document.querySelector(`button[aria-label=${name}]`).click(), bucket);
+  await mouse(tab, "mousePressed", from);
+  await mouse(tab, "mouseMoved", to);
+  await tab.until(() => document.querySelector(".sight .drip") !== null);
+  const parts = await tab.run(findParts);
+  const steps = [-1, -0.5, 0, 0.5, 1];
+  const places = parts.flatMap(({ x, y, radius }) => steps.map((it) => [x + it * (radius + 1), y]));
+  const aimed = await pixelsAt(tab, places);
+
+  for (const type of ["mouseMoved", "mouseReleased"]) await mouse(tab, type, [0, 660]);
+  await tab.until(() => document.querySelector(".sight") === null);
+  const changes = (await pixelsAt(tab, places)).map((pixel, i) => distance(pixel, aimed[i]));
+  const unseen = parts.filter((_, i) =>
+    changes.slice(i * steps.length, (i + 1) * steps.length).every((change) => change < 50),
+  );
+
+  assert.deepEqual(unseen, [], `${bucket} from ${from} hides: ${unseen.map((it) => it.name)}`);
+}
+
+await withBuiltSite(async (tab) => {
+  await tab.until(() => document.querySelectorAll(".patch").length === 6);
+
+  console.log("A red streak's drips show over a red patch.");
+  await lob(tab, "Red", [150, 120]);
+  await expectStreakShows(tab, "Red", [40, 40], [300, 60]);
+});

@@ -1,0 +1,45 @@
+// What the scripts do to the wall, and see on it.
+export const distance = (a, b) => Math.hypot(...a.map((part, i) => part - b[i]));
+
+export function toScreen(tab, places) {
+  return tab.run((places) => {
+    const matrix = document.querySelector("#scene").getScreenCTM();
+    return places.map(([x, y]) => new DOMPoint(x, y).matrixTransform(matrix).toJSON());
+  }, places);
+}
+
+export async function lob(tab, bucket, place) {
+  const landed = await tab.run(() => document.querySelectorAll(".dry .splash").length);
+  await tab.run((name) => document.querySelector(`button[aria-label=${name}]`).click(), bucket);
+  const [{ x, y }] = await toScreen(tab, [place]);
+  for (const type of ["mousePressed", "mouseReleased"]) {
+    await tab.send("Input.dispatchMouseEvent", { type, x, y, button: "left", clickCount: 1 });
+  }
+
+  // The pointer leaves the wall, so that the aim's outline hides nothing.
+  await tab.send("Input.dispatchMouseEvent", { type: "mouseMoved", x: 1, y: 1 });
+  await tab.until((count) => document.querySelectorAll(".dry .splash").length > count, landed);
+}
+
+// The pixels at these places of the wall, once every animation that ends has ended. The others are
+// wound to `moment` by hand, so a slow machine sees the same as a fast one.
+export async function pixelsAt(tab, places, moment = 0) {
+  await tab.run((moment) => {
+    for (const animation of document.getAnimations()) {
+      if (animation.playState !== "running") continue;
+      if (animation.effect.getComputedTiming().endTime < Infinity) animation.finish();
+      else Object.assign(animation, { playbackRate: 0, currentTime: moment });
+    }
+  }, moment);
+
+  const { data } = await tab.send("Page.captureScreenshot");
+  const readPixels = async (png, points) => {
+    const bytes = Uint8Array.from(atob(png), (letter) => letter.charCodeAt(0));
+    const picture = await createImageBitmap(new Blob([bytes]));
+    const pen = new OffscreenCanvas(picture.width, picture.height).getContext("2d");
+    pen.drawImage(picture, 0, 0);
+    return points.map(({ x, y }) => [...pen.getImageData(x, y, 1, 1).data.slice(0, 3)]);
+  };
+
+  return tab.run(readPixels, data, await toScreen(tab, places));
+}
