@@ -11,10 +11,18 @@ async function mouse(tab, type, place) {
 
 // A place on each part of the outline, and how far the part reaches to either side of it.
 function findParts() {
-  return [...document.querySelectorAll(".sight .drip")].map((drip) => {
-    const { x, y } = drip.getPointAtLength(drip.getTotalLength());
-    return { name: "drip", x, y, radius: drip.getAttribute("stroke-width") / 2 };
-  });
+  const find = (name, places) =>
+    [...document.querySelectorAll(`.sight .${name}`)].flatMap((part) =>
+      places(part).map(([{ x, y }, radius]) => ({ name, x, y, radius })),
+    );
+
+  const along = (path, share) => path.getPointAtLength(share * path.getTotalLength());
+  const number = (part, name) => Number(part.getAttribute(name));
+  return [
+    ...find("rim", (it) => [0, 0.2, 0.4, 0.6, 0.8].map((share) => [along(it, share), 2])),
+    ...find("drip", (it) => [[along(it, 1), number(it, "stroke-width") / 2]]),
+    ...find("droplet", (it) => [[{ x: number(it, "cx"), y: number(it, "cy") }, number(it, "r")]]),
+  ];
 }
 
 // Aims a streak and calls it off. Each part has to have plainly changed a pixel across its width.
@@ -24,6 +32,7 @@ async function expectStreakShows(tab, bucket, from, to) {
   await mouse(tab, "mouseMoved", to);
   await tab.until(() => document.querySelector(".sight .drip") !== null);
   const parts = await tab.run(findParts);
+  assert.equal(new Set(parts.map((it) => it.name)).size, 3);
   const steps = [-1, -0.5, 0, 0.5, 1];
   const places = parts.flatMap(({ x, y, radius }) => steps.map((it) => [x + it * (radius + 1), y]));
   const aimed = await pixelsAt(tab, places);
@@ -44,4 +53,12 @@ await withBuiltSite(async (tab) => {
   console.log("A red streak's drips show over a red patch.");
   await lob(tab, "Red", [150, 120]);
   await expectStreakShows(tab, "Red", [40, 40], [300, 60]);
+
+  console.log("Each part of each color's outline shows on bare wall, on any patch and on paint.");
+  const buckets = ["Yellow", "Green", "Blue", "Red"];
+  for (const ground of buckets) {
+    await expectStreakShows(tab, ground, [450, 60], [730, 80]);
+    await lob(tab, ground, [150, 120]);
+    for (const bucket of buckets) await expectStreakShows(tab, bucket, [40, 60], [300, 80]);
+  }
 });
