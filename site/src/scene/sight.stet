@@ -14,6 +14,11 @@ pub view Sight() {
 
   <g class="sight paint-{play.bucket.name}">
     <g class="shade" clip-path="url(#wall-face)">
+      <g class="drip-halos">
+        for i, drip in splash.drips key i {
+          <path d={paths.of_edges([drip.run])} stroke-width={2.0 * drip.radius + 5.0}/>
+        }
+      </g>
       for i, drip in splash.drips key i {
         <path class="drip" d={paths.of_edges([drip.run])} stroke-width={2.0 * drip.radius}/>
       }
