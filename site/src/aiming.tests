@@ -238,7 +238,8 @@ test "the coverage that's shown is that of the paint that's drawn, with the lead
   lob(tab, "Blue", 220, 120)
   lob(tab, "Red", 2, 2)
   point_at(tab, 100, 200)
-  expect tab.texts(css("#coverage span")) == [drawn_share(tab, "blue"), drawn_share(tab, "red")]
+  (blue, red) = (drawn_share(tab, "blue"), drawn_share(tab, "red"))
+  expect tab.texts(css("#coverage span")) == ["{blue} leads", red]
   expect tab.name_of(css("#coverage span:first-child svg")) == "Blue"
   expect patch_colors(tab) == "blue none none none none none"
   point_at(tab, 720, 100)

@@ -1,7 +1,7 @@
 import random
 import test_tabs { BrowserTab, css, open_blank_tab, open_tab }
 import ./rules/game { Outcome }
-import ./steps { lob, paint_first_wall }
+import ./steps { lob, paint_first_wall, point_at, tally_at }
 
 with test_tabs
 
@@ -91,4 +91,25 @@ test "at 400% zoom the wall is wide enough to play, and every control can be rea
   paint_first_wall(tab)
   tab.click("Next wall")
   expect tab.is_visible("Wall 2 of 12: Baker's Yard")
+}
+
+test "the longest tally fits its panel, and doesn't move the wall" {
+  set_time_limit(120s)
+  tab = open_tab("/")
+  lob(tab, "Blue", 90, 100)
+  lob(tab, "Red", 300, 135)
+  lob(tab, "Green", 60, 270)
+  lob(tab, "Yellow", 190, 240)
+  for width in [305, 320, 360, 481, 865, 1280] {
+    for height in [256, 800] {
+      tab.resize(width, height)
+      point_at(tab, 720, 100)
+      wall = tab.bounding_box(css("#patches"))
+      expect tally_at(tab, 150, 200) == "Blue 12% stays, on a tie; Red 12%; Green 11%; Yellow 10%"
+      (panel, lines) = (tab.bounding_box(css(".tally")), tab.bounding_box(css("#coverage")))
+      expect lines.y + lines.height <= panel.y + panel.height - 2.0
+      expect tab.bounding_box(css("#patches")) == wall
+      expect_nothing_hidden(tab, width)
+    }
+  }
 }

@@ -51,6 +51,18 @@ pub fn figures(tab: BrowserTab) -> Text {
   tab.texts(css("#balloons-left, #painted, #clashes")).join(", ")
 }
 
+// What the tally says of the patch at this place, as in "Red 12% leads; Blue 3%".
+pub fn tally_at(tab: BrowserTab, x: F64, y: F64) -> Text {
+  point_at(tab, x, y)
+  shares = tab.texts(css("#coverage span"))
+  entries = List.filled_by(shares.size, i => {
+    color = tab.name_of(css("#coverage span:nth-of-type({i + 1}) svg"))
+    "{color} {shares[i]}"
+  })
+
+  entries.join("; ")
+}
+
 // Throws five lobs at the first wall, and aims a sixth that will finish it.
 pub fn line_up_a_win(tab: BrowserTab) {
   lob(tab, "Red", 150, 120)

@@ -17,7 +17,13 @@ fn patch_under(aim: Aim, wall: Wall) -> Size? {
 
 fn share_of(coat: Coat, color: Color) -> Text {
   percent = 100.0 * F64(coat.coverage(color)) / F64(coat.spots.size)
-  if percent < 1.0 { "<1%" } else { "{percent.to_fixed(0)}%" }
+  if 0.0 < percent < 1.0 { "<1%" } else { "{percent.to_fixed(0)}%" }
+}
+
+fn entry_for(coat: Coat, color: Color) -> Text {
+  share = share_of(coat, color)
+  if coat.color != color { return share }
+  if coat.color_leads() { "{share} leads" } else { "{share} stays, on a tie" }
 }
 
 pub view Coverage() {
@@ -25,12 +31,12 @@ pub view Coverage() {
     if @aimed_patch is some(patch) {
       coat = play.game.coats[patch]
       if coat.color is none { "This patch is bare." }
-      for color in Color.all.sorted_by(it => -coat.coverage(it)) if coat.coverage(color) > 0 {
+      for color in coat.ranking() {
         <span>
           <svg viewBox="-13 -13 26 26" role="img" aria-label={color.label}>
             <Emblem color={color}/>
           </svg>
-          {share_of(coat, color)}
+          {entry_for(coat, color)}
         </span>
       }
     } else {

@@ -1,6 +1,9 @@
 import test_tabs { open_tab }
 import ../rules/point { Point }
+import ../rules/polygon { Polygon }
 import ../rules/quilt { PatchCount }
+import ../rules/splash { Splash }
+import ../steps { lob, patch_colors, tally_at }
 
 test "the coverage still shows when the arrows reach the wall's side" with test_tabs {
   tab = open_tab("/")
@@ -20,3 +23,35 @@ test "every aim is at the patch that's under it" (seed: Int, patch_count: PatchC
     }
   }
 }
+
+test "a lead that's too small for the percents still leads" with test_tabs {
+  tab = open_tab("/")
+  lob(tab, "Blue", 90, 100)
+  lob(tab, "Red", 240, 80)
+  expect patch_colors(tab).starts_with("red ")
+  expect tally_at(tab, 150, 200) == "Red 12% leads; Blue 12%"
+}
+
+test "in an exact tie, the patch's own color comes first and stays" with test_tabs {
+  tab = open_tab("/")
+  lob(tab, "Blue", 90, 100)
+  lob(tab, "Red", 300, 135)
+  expect patch_colors(tab).starts_with("blue ")
+  expect tally_at(tab, 150, 200) == "Blue 12% stays, on a tie; Red 12%"
+}
+
+// The patch is a row of 200 spots, and each stroke runs from one spot up to another.
+fn tally_after(strokes: [(Color, Int, Int)]) -> Text {
+  var coat = Coat.bare(Polygon.rectangle(0, 0, 600, 3))
+  for (color, from, to) in strokes {
+    coat.receive(Splash.of_shape(color, Polygon.rectangle(F64(3 * from), 0, F64(3 * to), 3)))
+  }
+
+  coat.ranking().map(color => "{color.name} {entry_for(coat, color)}").join("; ")
+}
+
+expect tally_after([]) == ""
+expect tally_after([(:green, 0, 1)]) == "green <1% leads"
+
+expect tally_after([(:blue, 0, 200), (:red, 0, 20), (:yellow, 20, 110), (:green, 110, 200)])
+  == "blue 0% stays, on a tie; yellow 45%; green 45%; red 10%"

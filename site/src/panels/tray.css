@@ -12,7 +12,7 @@
 /* It keeps its room when the game ends, so that the wall stays where it is. */
 .packed-up { visibility: hidden; }
 
-.panel { display: grid; align-content: space-between; height: 4.25rem; padding: 0.45rem 0.75rem; }
+.panel { display: grid; align-content: space-between; height: 5rem; padding: 0.45rem 0.75rem; }
 .panel p { display: flex; flex-wrap: wrap; gap: 0 0.5rem; justify-content: space-between; margin: 0; }
 .supply { grid-area: supply; }
 .tally { grid-area: tally; }
@@ -48,7 +48,7 @@
     gap: 0.5rem;
   }
 
-  .panel { height: 4.9rem; padding: 0.35rem 0.5rem; font-size: 0.85rem; line-height: 1.3; }
+  .panel { height: 5.2rem; padding: 0.35rem 0.5rem; font-size: 0.85rem; line-height: 1.3; }
   .panel p { display: grid; }
   .rack { gap: 1px; }
   .bucket { flex: 0 1 4.5rem; min-width: 0; }
@@ -63,6 +63,7 @@
   }
 
   .panel { height: 2.9rem; padding-block: 0.15rem; font-size: 0.75rem; }
+  .tally { height: 3.5rem; }
   .panel p { display: flex; }
   .rack { height: 1.1rem; }
   .buckets { margin-bottom: 0.25rem; }

@@ -66,6 +66,30 @@ fn cell_of(coordinate: F64) -> Int { (coordinate / spot_spacing).floor().to_int_
 // How many spots show this color.
 pub fn Coat.coverage(self, color: Color) -> Size { @spots.count(spot => spot.paint == color) }
 
+// The patch's own color, even if none of it shows, and then the others that show, largest first.
+pub fn Coat.ranking(self) -> List<Color> {
+  claim result.first() == @color
+  claim every color: Color {
+    result.count(it => it == color) == if @color == color or @coverage(color) > 0 { 1 } else { 0 }
+  }
+
+  claim every i in 2..result.size { @coverage(result[i - 1]) >= @coverage(result[i]) }
+
+  own = @color else return []
+  others = Color.all.filter(color => color != own and @coverage(color) > 0)
+  [own] + others.sorted_by(color => -@coverage(color))
+}
+
+// Whether the patch's own color covers more of it than each other color does.
+pub fn Coat.color_leads(self) -> Bool {
+  claim result == (@color is some(own) and covers_most(own, @spots))
+
+  // If it doesn't, that's a true tie, and never a color that has been passed over.
+  claim result or not any color: Color { covers_most(color, @spots) }
+
+  leading_color(@spots) is not none
+}
+
 pub spec fn Spot.under(self, splash: Splash) -> Spot {
   Spot { place: @place, paint: if splash.covers(@place) { splash.color } else { @paint } }
 }
