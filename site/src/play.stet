@@ -2,6 +2,7 @@
 import storage
 import ./aiming
 import ./rules/aim { Aim }
+import ./rules/attempt { Attempt, Throw }
 import ./rules/color { Color }
 import ./rules/level { Level, surprise }
 import ./rules/scores { Scores }
@@ -15,8 +16,10 @@ pub data Flight { aim: Aim, color: Color, progress: F64 = 0.0 }
 live saved_scores = storage.slot("scores", Scores {})
 pub live scores = @saved_scores.value
 
-pub var level = @scores.first_unfinished() else any_surprise()
-pub var game = @level.new_game()
+var attempt = Attempt(@scores.first_unfinished() else any_surprise())
+pub live level = @attempt.level
+pub live game = @attempt.game
+
 pub var bucket = Color.red
 pub var flight: Flight? = none
 pub var shows_answer = false
@@ -42,8 +45,7 @@ pub fn start(next: Level) {
   aiming.cancel()
   @flight = none
   @shows_answer = false
-  @game = next.new_game()
-  @level = next
+  @attempt = Attempt(next)
 }
 
 pub fn start_surprise() { start(any_surprise()) }
@@ -68,7 +70,7 @@ pub action throw(aim: Aim) {
 
 fn land(aim: Aim, color: Color) {
   clashes_before = @clashes.size
-  @game.land(@level.next_splash(@game, color, aim))
+  @attempt.land(Throw { color, aim })
   if @outcome == :won { save_score() }
 
   sound.splat()
