@@ -1,6 +1,7 @@
 // The game that's being played.
 import storage
 import ./aiming
+import ./keeping
 import ./rules/aim { Aim }
 import ./rules/attempt { Attempt, Throw }
 import ./rules/color { Color }
@@ -16,7 +17,7 @@ pub data Flight { aim: Aim, color: Color, progress: F64 = 0.0 }
 live saved_scores = storage.slot("scores", Scores {})
 pub live scores = @saved_scores.value
 
-var attempt = Attempt(@scores.first_unfinished() else any_surprise())
+var attempt = keeping.restore() else Attempt(@scores.first_unfinished() else any_surprise())
 pub live level = @attempt.level
 pub live game = @attempt.game
 
@@ -46,6 +47,7 @@ pub fn start(next: Level) {
   @flight = none
   @shows_answer = false
   @attempt = Attempt(next)
+  keeping.forget_own()
 }
 
 pub fn start_surprise() { start(any_surprise()) }
@@ -71,6 +73,7 @@ pub action throw(aim: Aim) {
 fn land(aim: Aim, color: Color) {
   clashes_before = @clashes.size
   @attempt.land(Throw { color, aim })
+  keeping.keep(@attempt)
   if @outcome == :won { save_score() }
 
   sound.splat()

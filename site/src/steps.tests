@@ -27,6 +27,14 @@ pub fn lob(tab: BrowserTab, bucket: Str, x: F64, y: F64) {
   wait(1s)
 }
 
+// This leaves the balloon in the air.
+pub fn launch(tab: BrowserTab, x: F64, y: F64) {
+  point_at(tab, x, y)
+  tab.pointer_down()
+  tab.pointer_up()
+  expect tab.count(css("#flying")) == 1
+}
+
 pub fn throw(tab: BrowserTab, color: Color, aim: Aim) {
   tab.set_frame_rate(10)
   tab.click(color.label)

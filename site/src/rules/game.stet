@@ -86,6 +86,12 @@ pub fn Game.outcome(self) -> Outcome {
   if @balloons_left() == 0 { :lost } else { :playing }
 }
 
+pub fn Game.is_half_painted(self) -> Bool {
+  claim result == (0 < @splashes.size < @balloons and not @is_finished())
+
+  not @splashes.is_empty() and @outcome() == :playing
+}
+
 // Lands one balloon, unless the game is over.
 pub fn Game.land(edit self, splash: Splash) {
   // A finished wall can't be spoiled, and a balloon that isn't there can't be thrown.

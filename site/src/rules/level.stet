@@ -35,6 +35,19 @@ pub fn surprise(pick: u32) -> Level {
   Level { seed, name: "A Surprise Wall", patches: 20, balloons: 22, par: 17 }
 }
 
+pub fn Level.of_seed(seed: Int) -> Level? {
+  claim every level in tour {
+    if level.seed == seed { result == level }
+  }
+
+  claim every pick: u32 {
+    if surprise(pick).seed == seed { result == surprise(pick) }
+  }
+
+  if seed <= tour.size { return tour.first_where(level => level.seed == seed) }
+  surprise(try u32.of(seed - tour.size - 1))
+}
+
 pub fn Level.number(self) -> Int? {
   if 1 <= @seed <= tour.size { @seed } else { none }
 }
