@@ -61,6 +61,8 @@
   background: var(--paper);
 }
 
+.sheet-of-paper.question { width: 24rem; }
+
 .sheet-of-paper header {
   display: flex;
   flex-wrap: wrap;

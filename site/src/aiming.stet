@@ -54,7 +54,7 @@ pub fn release_elsewhere(event: PointerEvent) {
 }
 
 // If the first half of a double click closes a dialog, the second falls on the wall behind it.
-fn began_elsewhere(event: PointerEvent) -> Bool {
+pub fn began_elsewhere(event: PointerEvent) -> Bool {
   first = @last_release_elsewhere else return false
   event.time_stamp - first.time_stamp < double_press_milliseconds
     and first.place.distance_to(Point(event.client_x, event.client_y)) < double_press_pixels

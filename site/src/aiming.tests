@@ -4,7 +4,7 @@ import test_tabs { BrowserTab, css, open_tab, wait }
 import ./rules/color { Color }
 import ./rules/level { tour }
 import ./rules/point { Point }
-import ./steps { drawn_polygon, figures, lob, patch_colors, point_at }
+import ./steps { drawn_polygon, figures, lob, patch_colors, point_at, press_at }
 
 with test_tabs
 
@@ -150,17 +150,6 @@ test "a press beside the wall, or with the right button, throws nothing" {
   expect figures(tab) == untouched
 }
 
-fn press_at(tab: BrowserTab, target: Str, x: F64, y: F64, is_touch: Bool) {
-  if is_touch {
-    tab.finger_down(target, x, y)
-    tab.finger_up()
-  } else {
-    tab.point_at(target, x, y)
-    tab.pointer_down()
-    tab.pointer_up()
-  }
-}
-
 test "pressing a button over the wall twice costs no balloon, but a later press there does" {
   set_time_limit(120s)
   is_touch = each(false, true)
@@ -188,6 +177,7 @@ test "pressing a button over the wall twice costs no balloon, but a later press 
     }
 
     tab.click("Start over")
+    tab.click("Wipe it")
   }
 }
 

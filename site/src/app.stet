@@ -1,11 +1,15 @@
 import ./aiming
 import ./keys
+import ./panels/question { Question }
 import ./panels/sheets { OpenSheet }
 import ./panels/top_bar { TopBar }
 import ./panels/tray { Tray }
 import ./panels/verdict { Verdict }
 import ./play
 import ./scene/scene { Scene }
+
+// No control wipes a half-painted wall except "Wipe it", since `play.start` asks first.
+claim never uses play.replace_game except [play.start, question.choose_wipe]
 
 view Page() {
   <main
@@ -18,5 +22,6 @@ view Page() {
     <Tray/>
     if play.outcome != :playing { <Verdict/> }
     <OpenSheet/>
+    if play.is_asking { <Question/> }
   </main>
 }

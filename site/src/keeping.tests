@@ -161,10 +161,12 @@ test "starting over forgets the kept wall only if it's this tab's game" {
   (bare, twin, latest) = (open_tab("/"), open_tab("/"), open_tab("/"))
   for tab in [twin, latest] { lob(tab, "Red", 150, 120) }
   for tab in [bare, twin] { tab.click("Start over") }
+  twin.click("Wipe it")
   reopened = open_tab("/")
   expect reopened.is_visible("9 balloons left")
 
   reopened.click("Start over")
+  reopened.click("Wipe it")
   expect open_tab("/").is_visible("10 balloons left") and latest.is_visible("9 balloons left")
 }
 

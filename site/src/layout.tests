@@ -88,6 +88,8 @@ test "at 400% zoom the wall is wide enough to play, and every control can be rea
     tab.click(button)
   }
 
+  lob(tab, "Red", 150, 120)
+  for button in ["Start over", "Keep painting", "Start over", "Wipe it"] { tab.click(button) }
   paint_first_wall(tab)
   tab.click("Next wall")
   expect tab.is_visible("Wall 2 of 12: Baker's Yard")

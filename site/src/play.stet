@@ -25,10 +25,15 @@ pub var bucket = Color.red
 pub var flight: Flight? = none
 pub var shows_answer = false
 
+// The level that will start if the player agrees to wipe this wall.
+var asked_for: Level? = none
+pub live is_asking = @asked_for is not none
+
 // The answer isn't given away while the wall can still be won, and no balloon flies after the end.
 tested claim if @shows_answer { @game.outcome() == :lost }
 tested claim if @flight is not none { @game.outcome() == :playing }
 tested claim @game.balloons == @level.balloons and @game.coats.size == @level.patches
+tested claim if @is_asking { @game.is_half_painted() }
 
 pub live patch_colors = if @shows_answer {
   @game.wall.answer.map(color => some(color))
@@ -41,9 +46,23 @@ pub live clashes = @game.clashes()
 pub live outcome = @game.outcome()
 pub live can_throw = @outcome == :playing and @flight is none
 
+// This asks first if the wall is half painted.
 pub fn start(next: Level) {
-  throw.stop()
   aiming.cancel()
+  if @game.is_half_painted() { @asked_for = next } else { replace_game(next) }
+}
+
+pub fn keep_painting() { @asked_for = none }
+
+pub fn wipe() {
+  if @asked_for is some(next) { replace_game(next) }
+}
+
+fn replace_game(next: Level) {
+  proved require @asked_for is not none or not @game.is_half_painted()
+
+  throw.stop()
+  @asked_for = none
   @flight = none
   @shows_answer = false
   @attempt = Attempt(next)
@@ -75,6 +94,9 @@ fn land(aim: Aim, color: Color) {
   @attempt.land(Throw { color, aim })
   keeping.keep(@attempt)
   if @outcome == :won { save_score() }
+
+  // This balloon may have been in the air when the player was asked about wiping the wall.
+  if @outcome != :playing { @asked_for = none }
 
   sound.splat()
   match @outcome {

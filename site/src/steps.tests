@@ -18,6 +18,17 @@ fn read_point(pair: Str) -> Point? {
 
 pub fn point_at(tab: BrowserTab, x: F64, y: F64) { tab.point_at(css("#scene"), x, y) }
 
+pub fn press_at(tab: BrowserTab, target: Str, x: F64, y: F64, is_touch: Bool) {
+  if is_touch {
+    tab.finger_down(target, x, y)
+    tab.finger_up()
+  } else {
+    tab.point_at(target, x, y)
+    tab.pointer_down()
+    tab.pointer_up()
+  }
+}
+
 pub fn lob(tab: BrowserTab, bucket: Str, x: F64, y: F64) {
   tab.set_frame_rate(10)  // Fewer frames make a long game quicker to test.
   tab.click(bucket)
