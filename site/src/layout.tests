@@ -115,3 +115,16 @@ test "the longest tally fits its panel, and doesn't move the wall" {
     }
   }
 }
+
+test "counts with two digits don't take a line from the coverage" {
+  set_time_limit(120s)
+  (bare, painted) = (open_tab("/"), open_tab("/"))
+  painted.click("Choose a wall")
+  painted.click(css("#wall-12"))
+  for n in 1..=6 { lob(painted, "Red", 120.0 * F64(n), 240) }
+  for count in painted.texts(css("#painted, #clashes")) { expect count.cut(' ').0.size == 2 }
+  for width in [305, 320, 360, 865, 900, 1000] {
+    for tab in [bare, painted] { tab.resize(width, 800) }
+    expect painted.bounding_box(css(".tally p")).height == bare.bounding_box(css(".tally p")).height
+  }
+}

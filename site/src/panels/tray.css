@@ -12,7 +12,15 @@
 /* It keeps its room when the game ends, so that the wall stays where it is. */
 .packed-up { visibility: hidden; }
 
-.panel { display: grid; align-content: space-between; height: 5rem; padding: 0.45rem 0.75rem; }
+/* The words shrink with the window, since a count that wrapped would crowd the coverage out. */
+.panel {
+  display: grid;
+  align-content: space-between;
+  height: 5rem;
+  padding: 0.45rem 0.75rem;
+  font-size: min(1em, 1.42vw);
+}
+
 .panel p { display: flex; flex-wrap: wrap; gap: 0 0.5rem; justify-content: space-between; margin: 0; }
 .supply { grid-area: supply; }
 .tally { grid-area: tally; }
@@ -48,7 +56,7 @@
     gap: 0.5rem;
   }
 
-  .panel { height: 5.2rem; padding: 0.35rem 0.5rem; font-size: 0.85rem; line-height: 1.3; }
+  .panel { height: 5.2rem; padding: 0.35rem 0.5rem; font-size: min(0.85rem, 3.8vw); line-height: 1.3; }
   .panel p { display: grid; }
   .rack { gap: 1px; }
   .bucket { flex: 0 1 4.5rem; min-width: 0; }
