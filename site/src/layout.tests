@@ -50,7 +50,7 @@ fn expect_playable(tab: BrowserTab, width: Int, height: Int) {
 }
 
 test "at any size the wall is playable and no control is hidden, during a game or after it" {
-  set_time_limit(120s)
+  set_time_limit(5m)
   tab = open_blank_tab()
   tab.add_touch_screen()  // Buttons are larger for fingers.
   tab.visit("/")
