@@ -24,6 +24,7 @@ var drag: Drag? = none
 var last_release_elsewhere: Release? = none
 
 pub live is_called_off = @drag is some(drag) and drag.is_called_off
+pub live forecast = if @aim is some(aim) { play.forecast_for(aim) } else { none }
 
 pub fn press(event: PointerEvent) {
   if event.button != 0 or @drag is not none or began_elsewhere(event) { return }

@@ -1,5 +1,6 @@
 import ./aiming
 import ./keys
+import ./panels/forecast_line { ForecastLine }
 import ./panels/question { Question }
 import ./panels/sheets { OpenSheet }
 import ./panels/top_bar { TopBar }
@@ -19,6 +20,7 @@ view Page() {
   >
     <TopBar/>
     <Scene/>
+    <ForecastLine/>
     <Tray/>
     if play.outcome != :playing { <Verdict/> }
     <OpenSheet/>

@@ -5,6 +5,7 @@ import ./keeping
 import ./rules/aim { Aim }
 import ./rules/attempt { Attempt, Throw }
 import ./rules/color { Color }
+import ./rules/forecast { Forecast }
 import ./rules/level { Level, surprise }
 import ./rules/scores { Scores }
 import ./sound
@@ -76,6 +77,11 @@ fn any_surprise() -> Level { surprise(u32(Random.below(1_000_000))) }
 pub fn toggle_answer() { @shows_answer = not @shows_answer }
 
 pub fn pick(color: Color) { @bucket = color }
+
+// What `throw` would do now, or none if it would do nothing.
+pub fn forecast_for(aim: Aim) -> Forecast? {
+  if @can_throw { Forecast(@attempt, Throw { color: @bucket, aim }) } else { none }
+}
 
 pub action throw(aim: Aim) {
   skip if running

@@ -70,6 +70,8 @@ pub fn figures(tab: BrowserTab) -> Text {
   tab.texts(css("#balloons-left, #painted, #clashes")).join(", ")
 }
 
+pub fn forecast_line(tab: BrowserTab) -> Text { tab.texts(css("#forecast")).join("") }
+
 // What the tally says of the patch at this place, as in "Red 12% leads; Blue 3%".
 pub fn tally_at(tab: BrowserTab, x: F64, y: F64) -> Text {
   point_at(tab, x, y)

@@ -5,10 +5,9 @@ import ./arc
 import ./paths
 
 pub view Sight() {
-  if not play.can_throw { return }
-
   aim = aiming.aim else return
-  splash = play.level.next_splash(play.game, play.bucket, aim)
+  forecast = aiming.forecast else return
+  splash = forecast.splash
   outline = paths.of_polygon(splash.body)
   trail = List.filled_by(41, step => paths.of_point(arc.place_at(aim, F64(step) / 40.0)))
 

@@ -1,0 +1,67 @@
+// The first wall's patches lie like this:  0 2 4
+//                                          1 3 5
+import test_tabs { css, open_tab, role, wait }
+import ./steps { figures, forecast_line, launch, line_up_a_win, lob, patch_colors, point_at }
+
+with test_tabs
+
+test "a lob is forecast while the tally shows the wall as it is, and then does just that" {
+  tab = open_tab("/")
+  point_at(tab, 520, 400)
+  expect forecast_line(tab) == "After this throw: 2 of 6 painted, 1 clash"
+  expect tab.texts(role(:status)).has("After this throw: 2 of 6 painted, 1 clash")
+  expect figures(tab) == "10 balloons left, 0 of 6 painted, 0 clashes"
+
+  lob(tab, "Red", 520, 400)
+  expect patch_colors(tab) == "none none none red none red"
+  expect figures(tab) == "9 balloons left, 2 of 6 painted, 1 clash"
+}
+
+test "the forecast follows a change of bucket" {
+  tab = open_tab("/")
+  lob(tab, "Red", 520, 400)
+  point_at(tab, 730, 400)
+  expect forecast_line(tab) == "No patch changes"
+  tab.press("4")
+  expect forecast_line(tab) == "After this throw: 2 of 6 painted, 0 clashes"
+}
+
+test "a win is forecast with its stars, and only aiming at it wins nothing" {
+  set_time_limit(120s)
+  tab = open_tab("/")
+  line_up_a_win(tab)
+  kept = tab.stored(:local, "wall")
+  tab.click("Red")
+  point_at(tab, 730, 400)
+  expect forecast_line(tab) == "After this throw: 6 of 6 painted, 1 clash"
+  tab.press("3")
+  expect forecast_line(tab) == "Wins with 2 stars"
+  expect patch_colors(tab) == "red blue blue yellow red none"
+
+  tab.reload()
+  expect tab.is_visible("Wall 1 of 12: The Boathouse") and tab.is_visible("5 balloons left")
+  expect tab.stored(:local, "scores") is none and tab.stored(:local, "wall") == kept
+}
+
+test "a loss is forecast ahead of no patch changing, and there's no forecast after it" {
+  set_time_limit(120s)
+  tab = open_tab("/")
+  for _ in 0..8 { lob(tab, "Red", 150, 120) }
+  expect forecast_line(tab) == "No patch changes"
+  lob(tab, "Red", 150, 120)
+  expect forecast_line(tab) == "Last balloon: not finished"
+  lob(tab, "Red", 150, 120)
+  point_at(tab, 520, 400)
+  expect tab.is_visible("Out of balloons") and forecast_line(tab) == ""
+}
+
+test "there's no forecast off the wall, or until a balloon lands" {
+  tab = open_tab("/")
+  point_at(tab, 400, 580)
+  expect forecast_line(tab) == ""
+  launch(tab, 150, 120)
+  point_at(tab, 720, 100)
+  expect forecast_line(tab) == ""
+  wait(1s)
+  expect forecast_line(tab) == "After this throw: 2 of 6 painted, 0 clashes"
+}

@@ -1,0 +1,9 @@
+// The forecast in words, just under the wall. The status is always on the page, since a screen
+// reader may miss one that comes with its text.
+import ../aiming
+
+pub view ForecastLine() {
+  <div role="status">
+    if aiming.forecast is some(forecast) { <p id="forecast">{forecast.line()}</p> }
+  </div>
+}
