@@ -19,6 +19,15 @@ pub fn Bounds.contains(self, point: Point) -> Bool {
   @left <= point.x <= @right and @top <= point.y <= @bottom
 }
 
+pub fn Bounds.widened(self, margin: F64) -> Bounds {
+  Bounds {
+    left: @left - margin,
+    top: @top - margin,
+    right: @right + margin,
+    bottom: @bottom + margin,
+  }
+}
+
 pub fn Bounds.nearest_to(self, point: Point) -> Point {
   Point(point.x.clamp(@left, @right), point.y.clamp(@top, @bottom))
 }
@@ -72,12 +81,15 @@ pub fn Polygon.contains(self, point: Point) -> Bool {
   var is_inside = false
   for i, to in @corners {
     from = @corners[if i == 0 { @corners.size - 1 } else { i - 1 }]
-    if (from.y > point.y) == (to.y > point.y) { continue }
-    crossing = from.x + (point.y - from.y) / (to.y - from.y) * (to.x - from.x)
-    if point.x < crossing { is_inside = not is_inside }
+    if ray_crosses(from, to, point) { is_inside = not is_inside }
   }
 
   is_inside
+}
+
+pub fn ray_crosses(from: Point, to: Point, point: Point) -> Bool {
+  (from.y > point.y) != (to.y > point.y)
+    and point.x < from.x + (point.y - from.y) / (to.y - from.y) * (to.x - from.x)
 }
 
 pub fn Polygon.distance_to_outline(self, point: Point) -> F64 {

@@ -5,6 +5,7 @@ import ./aim { Aim }
 import ./color { Color }
 import ./point { Point }
 import ./polygon { Bounds, Edge, Polygon }
+import ./stencil { Stencil }
 
 // The paint spreads thinner as it skids further.
 const steep_radius = 56.0
@@ -19,33 +20,75 @@ const most_drips = 5.0
 pub data Drip { run: Edge, radius: F64 }
 pub data Droplet { center: Point, radius: F64 }
 
+// A forecast asks about every spot on the wall whenever the aim moves. `stencil` and `reach` only
+// make that quick.
 pub type Splash {
   pub readonly color: Color,
   pub readonly body: Polygon,
-  pub readonly drips: List<Drip> = [],
-  pub readonly droplets: List<Droplet> = [],
-  body_bounds: Bounds,
+  pub readonly drips: List<Drip>,
+  pub readonly droplets: List<Droplet>,
+  stencil: Stencil,
+  reach: Bounds,
 }
-  claim identical(@body_bounds, @body.bounds())
+  claim identical(@stencil, Stencil(@body))
+  claim identical(@reach, reach_of(@body, @drips, @droplets))
 
-pub fn Splash.of_shape(color: Color, take body: Polygon) -> Splash {
-  Splash { color, body_bounds: body.bounds(), body }
+pub fn Splash.of_shape(
+  color: Color,
+  take body: Polygon,
+  take drips: List<Drip> = [],
+  take droplets: List<Droplet> = [],
+) -> Splash {
+  Splash {
+    color,
+    stencil: Stencil(body),
+    reach: reach_of(body, drips, droplets),
+    body,
+    drips,
+    droplets,
+  }
+}
+
+// There's no paint outside this. It has a little to spare, for rounding.
+fn reach_of(body: Polygon, drips: [Drip], droplets: [Droplet]) -> Bounds {
+  var corners = copy body.corners, margin = 0.0
+  for drip in drips {
+    corners += [drip.run.from, drip.run.to]
+    margin = max(margin, drip.radius)
+  }
+
+  for droplet in droplets {
+    corners.push(droplet.center)
+    margin = max(margin, droplet.radius)
+  }
+
+  Polygon { corners }.bounds().widened(margin + 1.0)
 }
 
 // Each balloon is lopsided in its own way, which `balloon` picks. A small change of aim then makes
 // only a small change of shape, so the player can line a splash up.
 pub fn Splash.new(color: Color, aim: Aim, balloon: Int) -> Splash {
   var rng = random.new(balloon)
-  var splash = Splash.of_shape(color, make_body(aim, edit rng))
-  splash.droplets = List.filled_by(droplet_count, _ => make_droplet(aim, edit rng))
-  splash.drips = make_drips(aim, edit rng)
-  splash
+  body = make_body(aim, edit rng)
+  droplets = List.filled_by(droplet_count, _ => make_droplet(aim, edit rng))
+  Splash.of_shape(color, body, drips: make_drips(aim, edit rng), droplets: droplets)
 }
 
 pub fn Splash.covers(self, point: Point) -> Bool {
-  (@body_bounds.contains(point) and @body.contains(point))
-    or @drips.any(drip => drip.run.distance_to(point) <= drip.radius)
-    or @droplets.any(droplet => droplet.center.distance_to(point) <= droplet.radius)
+  if not @reach.contains(point) { return false }
+
+  @stencil.contains(point)
+    or @drips.any(drip => drip.covers(point))
+    or @droplets.any(droplet => droplet.covers(point))
+}
+
+// Most points are too far to one side, which is quicker to see than their distance.
+fn Drip.covers(self, point: Point) -> Bool {
+  (point.x - @run.from.x).abs() <= @radius and @run.distance_to(point) <= @radius
+}
+
+fn Droplet.covers(self, point: Point) -> Bool {
+  (point.x - @center.x).abs() <= @radius and @center.distance_to(point) <= @radius
 }
 
 fn between(low: F64, high: F64, edit rng: Rng) -> F64 { low + (high - low) * rng.float() }

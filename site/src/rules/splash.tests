@@ -97,6 +97,27 @@ test "a splash covers just what its picture does, up to the rim of each part" (t
   for point in points { expect splash.covers(point) == is_drawn(splash, point) }
 }
 
+// This takes none of the shortcuts that `covers` does.
+fn covers_slowly(splash: Splash, point: Point) -> Bool {
+  splash.body.contains(point)
+    or splash.drips.any(drip => drip.run.distance_to(point) <= drip.radius)
+    or splash.droplets.any(droplet => droplet.center.distance_to(point) <= droplet.radius)
+}
+
+test "the shortcuts change no answer, even level with a corner or right on a rim" (throw: Throw) {
+  splash = Splash(:red, throw.aim(), throw.balloon)
+  var points = splash.body.corners.flat_map(it => [it - Point(3, 0), it, it + Point(3, 0)])
+  rims = splash.droplets.map(droplet => (droplet.center, droplet.radius))
+    + splash.drips.map(drip => (drip.run.to, drip.radius))
+  for (center, radius) in rims {
+    for side in 0..4 {
+      points.push(center + Point.at_angle(F64(side) * pi / 2.0) * radius)
+    }
+  }
+
+  for point in points { expect splash.covers(point) == covers_slowly(splash, point) }
+}
+
 test "each balloon has its own shape, and keeps it" {
   expect Splash(:red, Aim(middle), 1) == Splash(:red, Aim(middle), 1)
   expect Splash(:red, Aim(middle), 1).body != Splash(:red, Aim(middle), 2).body
