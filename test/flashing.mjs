@@ -4,7 +4,7 @@
 //                                          1 3 5
 import assert from "node:assert/strict";
 import { withBuiltSite } from "./support/chromium.mjs";
-import { distance, lob, pixelsAt } from "./support/wall.mjs";
+import { distance, lob, mouse, pick, pixelsAt } from "./support/wall.mjs";
 
 const borders = ["0-1", "0-2", "0-3", "1-3", "2-3", "2-4", "3-4", "3-5", "4-5"];
 
@@ -42,6 +42,7 @@ function describeEdge(frames) {
   if (change > 100) return "flashing";
   if (change > 10) return "faintly flashing";
   if (first.every(isDark)) return "plain";
+  if (first.every(isWhite)) return "white";
   return first.some(isWhite) && first.some(isDark) ? "dashed" : "unclear";
 }
 
@@ -79,6 +80,27 @@ async function expectPatches(tab, colors) {
   assert.equal((await pixelsAt(tab, places)).map(nameOfColor).join(" "), colors);
 }
 
+// How the pixels at these places look, taken together.
+async function lookAt(tab, places) {
+  const frames = [];
+  for (const moment of moments) frames.push(await pixelsAt(tab, places, moment));
+  return describeEdge(frames);
+}
+
+// Places along each of these parts of the picture.
+function placesOn(tab, selector) {
+  return tab.run((it) => {
+    const toWall = document.querySelector("#scene").getScreenCTM().inverse();
+    return [...document.querySelectorAll(it)].flatMap((part) =>
+      Array.from({ length: 40 }, (_, step) => {
+        const point = part.getPointAtLength((part.getTotalLength() * (step + 0.5)) / 40);
+        const { x, y } = point.matrixTransform(part.getScreenCTM()).matrixTransform(toWall);
+        return [x, y];
+      }),
+    );
+  }, selector);
+}
+
 function setMotion(tab, value) {
   const features = [{ name: "prefers-reduced-motion", value }];
   return tab.send("Emulation.setEmulatedMedia", { features });
@@ -108,4 +130,13 @@ await withBuiltSite(async (tab) => {
   await lob(tab, "Yellow", [450, 330]);
   await expectPatches(tab, "green red bare yellow blue blue");
   await expectBorders(tab, { "4-5": "flashing" });
+
+  console.log("The forecast's marks show and keep still, and a clash that would be mended flashes.");
+  await pick(tab, "Yellow");
+  await mouse(tab, "mouseMoved", [730, 360]);
+  await tab.until(() => document.querySelectorAll("#will-mend-4-5, #will-clash-3-5").length === 2);
+  assert.equal(await lookAt(tab, await placesOn(tab, ".clash .backing")), "flashing");
+  assert.equal(await lookAt(tab, await placesOn(tab, ".will-clash .stroke")), "plain");
+  assert.equal(await lookAt(tab, await placesOn(tab, ".will-mend .stroke")), "white");
+  assert.equal(await lookAt(tab, await placesOn(tab, ".mark .stitches")), "dashed");
 });

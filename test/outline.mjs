@@ -2,12 +2,7 @@
 // Looks at the outline's pixels, since a shape can be on the page and still not show.
 import assert from "node:assert/strict";
 import { withBuiltSite } from "./support/chromium.mjs";
-import { distance, lob, pixelsAt, toScreen } from "./support/wall.mjs";
-
-async function mouse(tab, type, place) {
-  const [{ x, y }] = await toScreen(tab, [place]);
-  await tab.send("Input.dispatchMouseEvent", { type, x, y, button: "left", clickCount: 1 });
-}
+import { distance, lob, mouse, pick, pixelsAt } from "./support/wall.mjs";
 
 // A place on each part of the outline, and how far the part reaches to either side of it.
 function findParts() {
@@ -27,7 +22,7 @@ function findParts() {
 
 // Aims a streak and calls it off. Each part has to have plainly changed a pixel across its width.
 async function expectStreakShows(tab, bucket, from, to) {
-  await tab.run((name) => document.querySelector(`button[aria-label=${name}]`).click(), bucket);
+  await pick(tab, bucket);
   await mouse(tab, "mousePressed", from);
   await mouse(tab, "mouseMoved", to);
   await tab.until(() => document.querySelector(".sight .drip") !== null);

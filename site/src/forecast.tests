@@ -1,7 +1,10 @@
 // The first wall's patches lie like this:  0 2 4
 //                                          1 3 5
 import test_tabs { css, open_tab, role, wait }
-import ./steps { figures, forecast_line, launch, line_up_a_win, lob, patch_colors, point_at }
+import ./steps {
+  drawn_place, drawn_polygon, figures, forecast_line, launch, line_up_a_win, lob, marks,
+  patch_colors, point_at,
+}
 
 with test_tabs
 
@@ -9,6 +12,8 @@ test "a lob is forecast while the tally shows the wall as it is, and then does j
   tab = open_tab("/")
   point_at(tab, 520, 400)
   expect forecast_line(tab) == "After this throw: 2 of 6 painted, 1 clash"
+  expect marks(tab) == "clash-3-5, 3 red, 5 red"
+  expect tab.count(css(".clash, .mural .emblem")) == 0
   expect tab.texts(role(:status)).has("After this throw: 2 of 6 painted, 1 clash")
   expect figures(tab) == "10 balloons left, 0 of 6 painted, 0 clashes"
 
@@ -21,9 +26,47 @@ test "the forecast follows a change of bucket" {
   tab = open_tab("/")
   lob(tab, "Red", 520, 400)
   point_at(tab, 730, 400)
-  expect forecast_line(tab) == "No patch changes"
+  expect forecast_line(tab) == "No patch changes" and marks(tab) == ""
   tab.press("4")
   expect forecast_line(tab) == "After this throw: 2 of 6 painted, 0 clashes"
+  expect marks(tab) == "mend-3-5, 5 blue" and tab.count(css("#clash-3-5")) == 1
+}
+
+test "a patch is marked with a color that isn't thrown, if the throw would hand it to that one" {
+  tab = open_tab("/")
+  lob(tab, "Blue", 90, 100)
+  lob(tab, "Red", 240, 80)
+  expect patch_colors(tab) == "red none none none none none"
+  tab.click("Yellow")
+  point_at(tab, 320, 80)
+  expect marks(tab) == "0 blue, 2 yellow"
+  expect forecast_line(tab) == "After this throw: 2 of 6 painted, 0 clashes"
+
+  lob(tab, "Yellow", 320, 80)
+  expect patch_colors(tab) == "blue none yellow none none none"
+  expect figures(tab) == "7 balloons left, 2 of 6 painted, 0 clashes"
+}
+
+test "a patch that would be an exact tie isn't marked" {
+  tab = open_tab("/")
+  lob(tab, "Blue", 90, 100)
+  tab.click("Red")
+  point_at(tab, 300, 135)
+  expect marks(tab) == "2 red"
+}
+
+test "a tag is drawn in its patch clear of the real emblem, and a sign on its border" {
+  tab = open_tab("/")
+  lob(tab, "Red", 520, 400)
+  tab.click("Blue")
+  point_at(tab, 730, 400)
+  expect drawn_polygon(tab, "#patch-5").contains(drawn_place(tab, "#will-turn-5"))
+  expect not tab.bounding_box(css("#will-turn-5 .emblem"))
+    .overlaps(tab.bounding_box(css("#emblem-5")))
+  tick = drawn_place(tab, "#will-mend-3-5 .sign")
+  for i in [3, 5] {
+    expect drawn_polygon(tab, "#patch-{i}").distance_to_outline(tick) < 0.2
+  }
 }
 
 test "a win is forecast with its stars, and only aiming at it wins nothing" {
@@ -52,7 +95,7 @@ test "a loss is forecast ahead of no patch changing, and there's no forecast aft
   expect forecast_line(tab) == "Last balloon: not finished"
   lob(tab, "Red", 150, 120)
   point_at(tab, 520, 400)
-  expect tab.is_visible("Out of balloons") and forecast_line(tab) == ""
+  expect tab.is_visible("Out of balloons") and forecast_line(tab) == "" and marks(tab) == ""
 }
 
 test "there's no forecast off the wall, or until a balloon lands" {
@@ -61,7 +104,7 @@ test "there's no forecast off the wall, or until a balloon lands" {
   expect forecast_line(tab) == ""
   launch(tab, 150, 120)
   point_at(tab, 720, 100)
-  expect forecast_line(tab) == ""
+  expect forecast_line(tab) == "" and marks(tab) == ""
   wait(1s)
   expect forecast_line(tab) == "After this throw: 2 of 6 painted, 0 clashes"
 }

@@ -11,6 +11,12 @@ pub fn drawn_polygon(tab: BrowserTab, selector: Str) -> Polygon {
   Polygon { corners: pairs.words().list().map(pair => read_point(pair) else panic("not a point")) }
 }
 
+// Where a group has been moved to.
+pub fn drawn_place(tab: BrowserTab, selector: Str) -> Point {
+  transform = tab.attribute(css(selector), "transform") else panic("that hasn't been moved")
+  read_point(transform.replace("translate(", "").replace(")", "")) else panic("not a point")
+}
+
 fn read_point(pair: Str) -> Point? {
   (x, y) = pair.cut(',')
   Point(try x.to_float(), try y?.to_float())
@@ -71,6 +77,19 @@ pub fn figures(tab: BrowserTab) -> Text {
 }
 
 pub fn forecast_line(tab: BrowserTab) -> Text { tab.texts(css("#forecast")).join("") }
+
+// The forecast's marks, as in "clash-3-5, mend-0-1, 3 red, 5 red".
+pub fn marks(tab: BrowserTab) -> Text {
+  found = List.filled_by(tab.count(css(".mark")), i => {
+    mark = ".marks > :nth-child({i + 1})"
+    id = tab.attribute(css(mark), "id")?.strip_prefix("will-") else panic("a mark has no id")
+    patch = id.strip_prefix("turn-") else return id
+    colors = Color.all.filter(color => tab.count(css("{mark} .emblem.paint-{color.name}")) == 1)
+    "{patch} {colors.map(color => color.name).join("+")}"
+  })
+
+  found.join(", ")
+}
 
 // What the tally says of the patch at this place, as in "Red 12% leads; Blue 3%".
 pub fn tally_at(tab: BrowserTab, x: F64, y: F64) -> Text {

@@ -8,13 +8,19 @@ export function toScreen(tab, places) {
   }, places);
 }
 
+export async function mouse(tab, type, place) {
+  const [{ x, y }] = await toScreen(tab, [place]);
+  await tab.send("Input.dispatchMouseEvent", { type, x, y, button: "left", clickCount: 1 });
+}
+
+export function pick(tab, bucket) {
+  return tab.run((name) => document.querySelector(`button[aria-label=${name}]`).click(), bucket);
+}
+
 export async function lob(tab, bucket, place) {
   const landed = await tab.run(() => document.querySelectorAll(".dry .splash").length);
-  await tab.run((name) => document.querySelector(`button[aria-label=${name}]`).click(), bucket);
-  const [{ x, y }] = await toScreen(tab, [place]);
-  for (const type of ["mousePressed", "mouseReleased"]) {
-    await tab.send("Input.dispatchMouseEvent", { type, x, y, button: "left", clickCount: 1 });
-  }
+  await pick(tab, bucket);
+  for (const type of ["mousePressed", "mouseReleased"]) await mouse(tab, type, place);
 
   // The pointer leaves the wall, so that the aim's outline hides nothing.
   await tab.send("Input.dispatchMouseEvent", { type: "mouseMoved", x: 1, y: 1 });

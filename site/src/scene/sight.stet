@@ -2,6 +2,7 @@
 import ../aiming
 import ../play
 import ./arc
+import ./marks { Marks }
 import ./paths
 
 pub view Sight() {
@@ -11,6 +12,9 @@ pub view Sight() {
   outline = paths.of_polygon(splash.body)
   trail = List.filled_by(41, step => paths.of_point(arc.place_at(aim, F64(step) / 40.0)))
 
+  // The marks lie over the body's shade, which would muddy them, and under the rest of the outline.
+  <path class="shade paint-{play.bucket.name}" clip-path="url(#wall-face)" d={outline}/>
+  <g class="marks"><Marks forecast={forecast}/></g>
   <g class="sight paint-{play.bucket.name}">
     <g class="shade" clip-path="url(#wall-face)">
       <g class="drip-halos">
@@ -21,7 +25,6 @@ pub view Sight() {
       for i, drip in splash.drips key i {
         <path class="drip" d={paths.of_edges([drip.run])} stroke-width={2.0 * drip.radius}/>
       }
-      <path d={outline}/>
     </g>
     <polyline class="trail" points={trail.join(" ")}/>
     <path class="halo" d={outline}/>
