@@ -16,7 +16,7 @@
 }
 
 .paint-red { --paint: var(--red); --tint: #f67c6f; --on-paint: white; }
-.paint-yellow { --paint: var(--yellow); --tint: #ffdd6b; --on-paint: var(--ink); }
+.paint-yellow { --paint: var(--yellow); --tint: #ffe385; --on-paint: var(--ink); }
 .paint-green { --paint: var(--green); --tint: #69d2a0; --on-paint: white; }
 .paint-blue { --paint: var(--blue); --tint: #76a4f7; --on-paint: white; }
 

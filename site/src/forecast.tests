@@ -12,7 +12,7 @@ test "a lob is forecast while the tally shows the wall as it is, and then does j
   tab = open_tab("/")
   point_at(tab, 520, 400)
   expect forecast_line(tab) == "After this throw: 2 of 6 painted, 1 clash"
-  expect marks(tab) == "clash-3-5, 3 red, 5 red"
+  expect marks(tab) == "3 red, 5 red, clash-3-5"
   expect tab.count(css(".clash, .mural .emblem")) == 0
   expect tab.texts(role(:status)).has("After this throw: 2 of 6 painted, 1 clash")
   expect figures(tab) == "10 balloons left, 0 of 6 painted, 0 clashes"
@@ -29,7 +29,7 @@ test "the forecast follows a change of bucket" {
   expect forecast_line(tab) == "No patch changes" and marks(tab) == ""
   tab.press("4")
   expect forecast_line(tab) == "After this throw: 2 of 6 painted, 0 clashes"
-  expect marks(tab) == "mend-3-5, 5 blue" and tab.count(css("#clash-3-5")) == 1
+  expect marks(tab) == "5 blue, mend-3-5" and tab.count(css("#clash-3-5")) == 1
 }
 
 test "a patch is marked with a color that isn't thrown, if the throw would hand it to that one" {

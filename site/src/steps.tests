@@ -78,7 +78,7 @@ pub fn figures(tab: BrowserTab) -> Text {
 
 pub fn forecast_line(tab: BrowserTab) -> Text { tab.texts(css("#forecast")).join("") }
 
-// The forecast's marks, as in "clash-3-5, mend-0-1, 3 red, 5 red".
+// The forecast's marks, as in "3 red, 5 red, clash-3-5, mend-0-1".
 pub fn marks(tab: BrowserTab) -> Text {
   found = List.filled_by(tab.count(css(".mark")), i => {
     mark = ".marks > :nth-child({i + 1})"

@@ -13,7 +13,16 @@ const tag_offset = 34.0
 live patches = play.game.wall.patches
 live tag_places = @patches.map(tag_place)
 
+// The tags come first, since in a small patch one could hide a whole sign.
 pub view Marks(forecast: Forecast) {
+  for i, change in forecast.changes key i {
+    color = change else continue
+    <g id="will-turn-{i}" class="mark" transform="translate({paths.of_point(@tag_places[i])})">
+      <rect class="tag" x="-19" y="-19" width="38" height="38" rx="5"/>
+      <rect class="stitches" x="-19" y="-19" width="38" height="38" rx="5" pathLength="16"/>
+      <g transform="scale(1.25)"><Emblem color={color}/></g>
+    </g>
+  }
   for border in forecast.new_clashes key (border.first, border.second) {
     edges = edges_of(border)
     line = paths.of_edges(edges)
@@ -26,14 +35,6 @@ pub view Marks(forecast: Forecast) {
   for border in forecast.mended_clashes key (border.first, border.second) {
     <g id="will-mend-{border.first}-{border.second}" class="mark will-mend">
       <Sign place={middle_of(edges_of(border))} shape="M-13 1L-4 10L13 -11"/>
-    </g>
-  }
-  for i, change in forecast.changes key i {
-    color = change else continue
-    <g id="will-turn-{i}" class="mark" transform="translate({paths.of_point(@tag_places[i])})">
-      <rect class="tag" x="-19" y="-19" width="38" height="38" rx="5"/>
-      <rect class="stitches" x="-19" y="-19" width="38" height="38" rx="5" pathLength="16"/>
-      <g transform="scale(1.25)"><Emblem color={color}/></g>
     </g>
   }
 }

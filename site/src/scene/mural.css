@@ -13,7 +13,8 @@
 
 .seam { stroke: var(--ink); stroke-width: 3.5; stroke-linejoin: round; }
 
-.dry { opacity: 0.6; }
+/* Paint keeps its bucket's color, and dries with a darker rim that sets it off from any tint. */
+.dry :global(.body) { stroke: color-mix(in oklab, var(--paint) 65%, var(--ink)); stroke-width: 1.5; }
 .wet { opacity: 0; animation: dry-out 3s; }
 .pinned { animation: pop 0.4s cubic-bezier(0.3, 1.8, 0.5, 1); }
 

@@ -34,8 +34,8 @@ view Patches() {
   </g>
 }
 
-// Paint dries paler, so that each patch's own color stands out. The newest splash is drawn again on
-// top while it's wet.
+// The newest splash is drawn again on top while it's wet, so that it still shows as a finished
+// wall's paint fades.
 view Splashes() {
   <g clip-path="url(#wall-face)">
     <g class="dry">

@@ -10,6 +10,7 @@ pub view Sight() {
   forecast = aiming.forecast else return
   splash = forecast.splash
   outline = paths.of_polygon(splash.body)
+  cross = "M{paths.of_point(aim.target)}m-8 0h16m-8 -8v16"
   trail = List.filled_by(41, step => paths.of_point(arc.place_at(aim, F64(step) / 40.0)))
 
   // The marks lie over the body's shade, which would muddy them, and under the rest of the outline.
@@ -32,6 +33,7 @@ pub view Sight() {
     for i, droplet in splash.droplets key i {
       <circle class="droplet" cx={droplet.center.x} cy={droplet.center.y} r={droplet.radius}/>
     }
-    <path class="cross" d="M{paths.of_point(aim.target)}m-8 0h16m-8 -8v16"/>
+    <path class="halo" d={cross}/>
+    <path class="cross" d={cross}/>
   </g>
 }
