@@ -16,10 +16,12 @@ test "a lob is forecast while the tally shows the wall as it is, and then does j
   expect tab.count(css(".clash, .mural .emblem")) == 0
   expect tab.texts(role(:status)).has("After this throw: 2 of 6 painted, 1 clash")
   expect figures(tab) == "10 balloons left, 0 of 6 painted, 0 clashes"
+  expect tab.is_visible("0 used, 3 stars in 5")
 
   lob(tab, "Red", 520, 400)
   expect patch_colors(tab) == "none none none red none red"
   expect figures(tab) == "9 balloons left, 2 of 6 painted, 1 clash"
+  expect tab.is_visible("1 used, 3 stars in 5")
 }
 
 test "the forecast follows a change of bucket" {

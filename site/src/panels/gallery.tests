@@ -96,7 +96,7 @@ test "the gallery shows each wall's stars, and gives away no unfinished wall's a
   expect tab.texts(css("#wall-12 small")) == ["30 patches, 28 balloons"]
   tab.click(css("#wall-12"))
   expect figures(tab) == "28 balloons left, 0 of 30 painted, 0 clashes"
-  expect tab.is_visible("3 stars in 25")
+  expect tab.is_visible("0 used, 3 stars in 25")
 }
 
 test "scores that can't be read count as none" {

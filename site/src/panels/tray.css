@@ -23,6 +23,7 @@
 
 .panel p { display: flex; flex-wrap: wrap; gap: 0 0.5rem; justify-content: space-between; margin: 0; }
 .supply { grid-area: supply; }
+.panel.supply p { display: grid; line-height: 1.3; }
 .tally { grid-area: tally; }
 .alarm { color: #c00d62; font-weight: bold; }
 
@@ -58,6 +59,7 @@
 
   .panel { height: 5.2rem; padding: 0.35rem 0.5rem; font-size: min(0.85rem, 3.8vw); line-height: 1.3; }
   .panel p { display: grid; }
+  #par { font-size: min(1em, 3.4vw); }
   .rack { gap: 1px; }
   .bucket { flex: 0 1 4.5rem; min-width: 0; }
 }
@@ -70,10 +72,11 @@
     padding-bottom: 0.2rem;
   }
 
-  .panel { height: 2.9rem; padding-block: 0.15rem; font-size: 0.75rem; }
-  .tally { height: 3.5rem; }
+  .panel { height: 3.5rem; padding-block: 0.15rem; font-size: 0.75rem; }
   .panel p { display: flex; }
-  .rack { height: 1.1rem; }
+  #par { font-size: 1em; }
+  .rack { height: 1rem; }
+  .balloon { flex-basis: 0.8rem; }
   .buckets { margin-bottom: 0.25rem; }
 }
 

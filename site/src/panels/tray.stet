@@ -24,7 +24,9 @@ view Balloons() {
       <strong id="balloons-left" class.alarm={@left <= 3}>
         "{@left.with_noun("balloon", "balloons")} left"
       </strong>
-      <span id="par" class="muted">"3 stars in {play.level.par}"</span>
+      <span id="par" class="muted">
+        "{play.game.splashes.size} used, 3 stars in {play.level.par}"
+      </span>
     </p>
     <div class="rack paint-{play.bucket.name}" aria-hidden="true">
       for i in 0..play.game.balloons { <span class="balloon" class.spent={i >= @left}></span> }
