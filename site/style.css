@@ -27,6 +27,7 @@
   min-height: 100dvh;
   overflow: clip;
   color: var(--ink);
+  -webkit-tap-highlight-color: transparent;
 }
 
 /* The scenery spills out of the picture's box, and lies behind the rest of the page. */

@@ -1,5 +1,6 @@
 // Where the player is aiming. A press picks the target, a drag flattens the arc, and letting go
-// throws.
+// throws. A finger's aim stays standing instead, until it's thrown or called off.
+import browser
 import ./play
 import ./rules/aim { Aim }
 import ./rules/point { Point }
@@ -13,23 +14,38 @@ const wobble = 20.0
 const double_press_milliseconds = 500.0
 const double_press_pixels = 30.0
 
-// Dragging back to the painter's bank calls the throw off.
-type Drag { pointer: Int, target: Point, is_called_off: Bool = false }
+// Dragging back to the painter's bank calls the throw off. `replaced` is the aim that was standing.
+type Drag { pointer: Int, target: Point, replaced: Aim?, is_called_off: Bool = false }
 
 // The place is in the window's pixels.
 type Release { place: Point, time_stamp: F64 }
 
 pub var aim: Aim? = none
+var is_by_finger = false
 var drag: Drag? = none
 var last_release_elsewhere: Release? = none
 
+pub live is_standing = @is_by_finger and @drag is none
 pub live is_called_off = @drag is some(drag) and drag.is_called_off
 pub live forecast = if @aim is some(aim) { play.forecast_for(aim) } else { none }
 
+tested claim if @is_standing { @aim is not none and play.outcome == :playing }
+
 pub fn press(event: PointerEvent) {
   if event.button != 0 or @drag is not none or began_elsewhere(event) { return }
+  if event.touch and play.outcome != :playing { return }
+
   hover(event)
-  if @aim is some(aim) { @drag = Drag { pointer: event.id, target: aim.target } }
+  place = place_of(event)
+  if not quilt.frame.contains(place) { return }
+  @drag = Drag {
+    pointer: event.id,
+    target: place,
+    replaced: if @is_standing { @aim } else { none },
+  }
+
+  @aim = Aim(place)
+  @is_by_finger = event.touch
 }
 
 pub fn move(event: PointerEvent) {
@@ -45,8 +61,25 @@ pub fn move(event: PointerEvent) {
 pub fn release(event: PointerEvent) {
   event.stop_propagation()  // The page takes any other release for one that's elsewhere.
   if @drag?.pointer != event.id { return }
-  throw()
-  hover(event)
+  if event.touch {
+    stand(@aim)
+    focus_wall()
+  } else {
+    throw()
+    hover(event)
+  }
+}
+
+// A finger's drag doesn't do this by itself. `Window.focus` could light the frame up, as for a key.
+fn focus_wall() {
+  if document.get_element_by_id("scene") is some(scene) {
+    scene.focus(focus_visible: false, prevent_scroll: true)
+  }
+}
+
+// While an aim stands, a tap on a bucket leaves the focus on the wall, where Space throws.
+pub fn hold_focus(event: PointerEvent) {
+  if @is_standing { event.prevent_default() }
 }
 
 pub fn release_elsewhere(event: PointerEvent) {
@@ -61,13 +94,21 @@ pub fn began_elsewhere(event: PointerEvent) -> Bool {
     and first.place.distance_to(Point(event.client_x, event.client_y)) < double_press_pixels
 }
 
-pub fn leave() {
-  if @drag is none { @aim = none }
+pub fn leave(event: PointerEvent) {
+  if @drag is none and not event.touch and not @is_standing { @aim = none }
 }
 
-pub fn cancel() {
+pub fn cancel() { stand(none) }
+
+// The player didn't choose this, so it costs no aim that was standing.
+pub fn interrupt() {
+  stand(if @is_standing { @aim } else { @drag?.replaced })
+}
+
+fn stand(aim: Aim?) {
   @drag = none
-  @aim = none
+  @aim = aim
+  @is_by_finger = aim is not none
 }
 
 // The keyboard moves the aim a step at a time, starting from the middle of the wall.
@@ -77,27 +118,36 @@ pub fn nudge(target_step: Point = Point {}, sweep_step: Point = Point {}) {
   @aim = Aim(before.target + target_step, sweep: steadied(before.sweep + sweep_step))
 }
 
-// This ends any drag, and leaves a steep lob aimed at the same target.
+// This ends any drag, and leaves a steep lob aimed at the same target. But a finger's aim waits for
+// a balloon in the air to land, and leaves nothing.
 pub fn throw() {
-  @drag = none
-  thrown = @aim else return
-  play.throw(thrown)
-  @aim = Aim(thrown.target)
+  if @is_by_finger and not play.can_throw { return }
+
+  thrown = @aim
+  was_by_finger = @is_by_finger
+  cancel()
+  if thrown is some(aim) {
+    play.throw(aim)
+    if not was_by_finger { @aim = Aim(aim.target) }
+  }
 }
 
 fn steadied(sweep: Point) -> Point {
   if sweep.length() < wobble { Point {} } else { sweep }
 }
 
+// A mouse may well cross the wall on its way to the buttons, so that leaves a standing aim alone.
 fn hover(event: PointerEvent) {
+  if event.touch or @is_standing { return }
+
   place = place_of(event)
   @aim = if quilt.frame.contains(place) { Aim(place) } else { none }
 }
 
 // A button that's let go in another window may never be reported.
-task cancel_on_blur {
+task interrupt_on_blur {
   loop {
     await Window.wait_for(["blur"])
-    cancel()
+    interrupt()
   }
 }

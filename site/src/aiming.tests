@@ -172,6 +172,8 @@ test "pressing a button over the wall twice costs no balloon, but a later press 
     for thrown in [0, 1] {
       wait(200ms)
       press_at(tab, css("main"), box.x + 28.0, box.y + 15.0, is_touch)
+      expect tab.is_visible("Throw") == (is_touch and thrown == 1)
+      if tab.is_visible("Throw") { tab.tap("Throw") }
       wait(1s)
       expect tab.count(css(".dry .splash")) == thrown
     }
@@ -199,6 +201,7 @@ test "a second finger neither moves the aim nor throws" {
   wait(1s)
   expect figures(tab) == untouched
   tab.finger_up()
+  tab.tap("Throw")
   wait(1s)
   expect patch_colors(tab) == "red none none none none none"
 }

@@ -3,6 +3,7 @@ import ./keys
 import ./panels/forecast_line { ForecastLine }
 import ./panels/question { Question }
 import ./panels/sheets { OpenSheet }
+import ./panels/throw_buttons { ThrowButtons }
 import ./panels/top_bar { TopBar }
 import ./panels/tray { Tray }
 import ./panels/verdict { Verdict }
@@ -16,12 +17,14 @@ view Page() {
   <main
     class="game light"
     on.keydown={keys.handle(event, keys.anywhere)}
+    on.mousedown={aiming.hold_focus(event)}
     on.pointerup={aiming.release_elsewhere(event)}
   >
     <TopBar/>
     <Scene/>
     <ForecastLine/>
     <Tray/>
+    if aiming.is_standing { <ThrowButtons/> }
     if play.outcome != :playing { <Verdict/> }
     <OpenSheet/>
     if play.is_asking { <Question/> }

@@ -1,7 +1,7 @@
 import random
 import test_tabs { BrowserTab, css, open_blank_tab, open_tab }
 import ./rules/game { Outcome }
-import ./steps { lob, paint_first_wall, point_at, tally_at }
+import ./steps { tap_at, lob, paint_first_wall, point_at, tally_at }
 
 with test_tabs
 
@@ -26,7 +26,7 @@ test "the buckets don't hide the tools on a small phone that's held sideways" {
 // The page may scroll, but whatever sticks out of it is cut off.
 fn expect_nothing_hidden(tab: BrowserTab, width: Int) {
   page = tab.bounding_box(css("main"))
-  boxes = tab.bounding_boxes(css("#patches, h1, #wall-name, .bucket, .panel, #hint"))
+  boxes = tab.bounding_boxes(css("#patches, h1, #wall-name, .bucket, .panel, #hint, #forecast"))
   for i, box in boxes {
     expect not boxes[..i].any(other => other.overlaps(box))
     expect box.x >= 0.0 and box.x + box.width <= F64(width)
@@ -76,6 +76,51 @@ test "the wall with the longest name is playable in any window" {
   var rng = random.new(1)
   for _ in 0..60 {
     expect_playable(tab, 320 + rng.below(961), 256 + rng.below(545))
+  }
+}
+
+// Each of these has to be wholly in the window, with the page scrolled to its top.
+fn expect_in_view(tab: BrowserTab, selector: Str, width: Int, height: Int) {
+  for box in tab.bounding_boxes(css(selector)) {
+    expect box.x >= 0.0 and box.x + box.width <= F64(width)
+    expect box.y >= 0.0 and box.y + box.height <= F64(height)
+  }
+}
+
+test "a phone shows all that a throw needs at once, and the buttons move nothing" {
+  (width, height) = each((360, 640), (844, 390))
+  tab = open_blank_tab()
+  tab.add_touch_screen()
+  tab.resize(width, height)
+  tab.visit("/")
+  before = tab.bounding_boxes(css("#patches, .bucket"))
+  tap_at(tab, 520, 400)
+  expect tab.count(css("#forecast, #throw-buttons button")) == 3
+  expect_in_view(tab, "main, #patches, .bucket, #forecast, #throw-buttons button", width, height)
+  expect tab.bounding_boxes(css("#patches, .bucket")) == before
+  tab.tap("Call it off")
+  expect tab.bounding_boxes(css("#patches, .bucket")) == before
+}
+
+test "at any size a standing aim's line and buttons cover nothing, and move nothing" {
+  set_time_limit(5m)
+  tab = open_blank_tab()
+  tab.add_touch_screen()
+  tab.visit("/")
+  tab.click("Choose a wall")
+  tab.click(css("#wall-12"))
+  for n in 1..=6 { lob(tab, "Red", 120.0 * F64(n), 240) }
+  for width in [305, 320, 480, 520, 530, 568, 667, 864, 865] {
+    for height in [256, 300, 473, 513, 800] {
+      tab.resize(width, height)
+      before = tab.bounding_boxes(css("#patches, .bucket"))
+      tap_at(tab, 400, 20)
+      expect tab.has_text(css("#forecast"), "After this throw")
+      expect tab.bounding_boxes(css("#patches, .bucket")) == before
+      expect_in_view(tab, "#forecast", width, height)
+      expect_playable(tab, width, height)
+      tab.press("escape")
+    }
   }
 }
 

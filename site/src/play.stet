@@ -101,8 +101,12 @@ fn land(aim: Aim, color: Color) {
   keeping.keep(@attempt)
   if @outcome == :won { save_score() }
 
-  // This balloon may have been in the air when the player was asked about wiping the wall.
-  if @outcome != :playing { @asked_for = none }
+  // This balloon may have been in the air while the player lined up another, or was asked about
+  // wiping the wall.
+  if @outcome != :playing {
+    @asked_for = none
+    aiming.cancel()
+  }
 
   sound.splat()
   match @outcome {

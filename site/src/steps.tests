@@ -35,6 +35,14 @@ pub fn press_at(tab: BrowserTab, target: Str, x: F64, y: F64, is_touch: Bool) {
   }
 }
 
+pub fn tap_at(tab: BrowserTab, x: F64, y: F64) { press_at(tab, css("#scene"), x, y, true) }
+
+pub fn drag_finger(tab: BrowserTab, from: Point, to: Point) {
+  tab.finger_down(css("#scene"), from.x, from.y)
+  tab.finger_move(css("#scene"), to.x, to.y)
+  tab.finger_up()
+}
+
 pub fn lob(tab: BrowserTab, bucket: Str, x: F64, y: F64) {
   tab.set_frame_rate(10)  // Fewer frames make a long game quicker to test.
   tab.click(bucket)

@@ -12,10 +12,15 @@ p {
   border: 2px solid var(--ink);
   border-radius: 0.8em;
   background: var(--paper);
-  font-size: clamp(0.75rem, 18 * var(--unit), 1.1rem);
+  font-size: clamp(min(0.75rem, 3.8cqw), 18 * var(--unit), 1.1rem);
   line-height: 1.25;
   text-align: center;
   text-wrap: balance;
+}
+
+/* Here it takes two lines, which would hide the canal, and there's room in the sky. */
+@container (max-width: 16.5rem) {
+  p { top: auto; bottom: calc(50% + 318 * var(--unit)); font-size: 0.7rem; }
 }
 
 @media (max-height: 32rem) and (orientation: landscape), (max-height: 29.5rem) {

@@ -1,4 +1,4 @@
-// The forecast in words, just under the wall. The status is always on the page, since a screen
+// The forecast in words, right by the wall. The status is always on the page, since a screen
 // reader may miss one that comes with its text.
 import ../aiming
 

@@ -5,6 +5,7 @@ import ../play
 fn advice() -> Str {
   glance = aiming.aim?.glance() else 0.0
   if aiming.is_called_off { return "Let go here to keep the balloon." }
+  if aiming.is_standing { return "Pick a bucket, then Throw." }
   if glance > 0.5 {
     return "A glancing arc: a long streak that drips. Esc or the quay calls it off."
   }
@@ -28,4 +29,4 @@ fn advice() -> Str {
   "Color every patch, and keep neighbors different. Touching at a corner is fine."
 }
 
-pub view Hint() { <p id="hint">{advice()}</p> }
+pub view Hint() { <p id="hint" class.between-buttons={aiming.is_standing}>{advice()}</p> }

@@ -21,8 +21,8 @@ pub view Scene() {
     on.pointerdown={aiming.press(event)}
     on.pointermove={aiming.move(event)}
     on.pointerup={aiming.release(event)}
-    on.pointerleave={aiming.leave()}
-    on.pointercancel={aiming.cancel()}
+    on.pointerleave={aiming.leave(event)}
+    on.pointercancel={aiming.interrupt()}
     on.contextmenu.prevent={}
   >
     <Town/>

@@ -1,0 +1,16 @@
+// What can be done with an aim that's standing.
+import ../aiming
+import ../play
+
+pub view ThrowButtons() {
+  <div id="throw-buttons">
+    <button class="panel" on.click={aiming.cancel()}>"Call it off"</button>
+    <button
+      class="panel throw paint-{play.bucket.name}"
+      disabled={not play.can_throw}
+      on.click={aiming.throw()}
+    >
+      "Throw"
+    </button>
+  </div>
+}

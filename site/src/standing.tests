@@ -1,0 +1,156 @@
+// Lining a throw up by finger. The first wall's patches lie like this:  0 2 4
+//                                                                       1 3 5
+import test_tabs { BrowserTab, css, open_blank_tab, wait }
+import ./rules/point { Point }
+import ./steps {
+  drag_finger, drawn_polygon, figures, forecast_line, line_up_a_win, lob, marks, patch_colors,
+  point_at, press_at, tap_at,
+}
+
+with test_tabs
+
+const untouched = "10 balloons left, 0 of 6 painted, 0 clashes"
+
+fn open_phone() -> BrowserTab {
+  tab = open_blank_tab()
+  tab.add_touch_screen()
+  tab.resize(360, 640)
+  tab.set_frame_rate(10)
+  tab.visit("/")
+  tab
+}
+
+fn stands(tab: BrowserTab) -> Bool {
+  tab.is_visible("Throw") and tab.is_visible("Call it off") and tab.count(css(".sight")) == 1
+}
+
+fn has_no_aim(tab: BrowserTab) -> Bool {
+  tab.count(css("#throw-buttons, .sight, .mark, #forecast")) == 0
+}
+
+test "a tap replaces a standing aim, which survives turning the phone and can be called off" {
+  tab = open_phone()
+  tap_at(tab, 150, 120)
+  expect marks(tab) == "0 red"
+  tap_at(tab, 450, 350)
+  expect marks(tab) == "3 red"
+  tab.resize(640, 360)
+  expect stands(tab) and marks(tab) == "3 red"
+  tab.tap("Call it off")
+  expect has_no_aim(tab)
+
+  tap_at(tab, 150, 120)
+  tab.tap("Start over")
+  wait(1s)
+  expect tab.count(css("dialog")) == 0 and has_no_aim(tab) and figures(tab) == untouched
+  expect tab.stored_keys(:local).is_empty()
+}
+
+test "Throw or Space throws what was outlined, with the bucket that's now picked, just once" {
+  uses_space = each(false, true)
+  tab = open_phone()
+  drag_finger(tab, Point(200, 120), Point(320, 120))
+  tab.tap("Blue")
+  wait(1s)
+  expect stands(tab) and marks(tab) == "0 blue, 2 blue, clash-0-2" and figures(tab) == untouched
+  outlined = drawn_polygon(tab, ".sight .rim")
+
+  button = tab.bounding_box("Throw")
+  for _ in 0..2 {
+    if uses_space {
+      tab.press("space")
+    } else {
+      press_at(tab, css("main"), button.x + 20.0, button.y + 20.0, true)
+    }
+
+    wait(1s)
+  }
+
+  expect drawn_polygon(tab, ".dry .paint-blue .body") == outlined and has_no_aim(tab)
+  expect figures(tab) == "9 balloons left, 2 of 6 painted, 1 clash"
+}
+
+test "lifting a finger over the quay leaves no aim, not even the one that stood before" {
+  tab = open_phone()
+  tap_at(tab, 450, 350)
+  drag_finger(tab, Point(150, 120), Point(150, 660))
+  wait(1s)
+  expect has_no_aim(tab) and figures(tab) == untouched
+}
+
+test "an aim that's lined up during a flight waits for the landing" {
+  tab = open_phone()
+  tap_at(tab, 150, 120)
+  tab.tap("Throw")
+  tap_at(tab, 720, 100)
+  expect tab.is_disabled("Throw") and forecast_line(tab) == ""
+  tab.press("space")
+  wait(2s)
+  expect stands(tab) and marks(tab) == "4 red" and tab.is_visible("9 balloons left")
+  tab.tap("Throw")
+  wait(1s)
+  expect patch_colors(tab) == "red none none none red none"
+}
+
+test "Esc, each dialog and a reload drop a standing aim" {
+  set_time_limit(120s)
+  tab = open_phone()
+  lob(tab, "Red", 150, 120)
+  point_at(tab, 400, 580)
+  for way in ["escape", "reload", "How to play", "Choose a wall", "Start over"] {
+    tap_at(tab, 720, 100)
+    expect stands(tab)
+    match way {
+      "escape" => tab.press(way)
+      "reload" => tab.reload()
+      else => tab.tap(way)
+    }
+
+    expect has_no_aim(tab)
+    tab.press("escape")
+    wait(1s)
+    expect has_no_aim(tab) and tab.is_visible("9 balloons left")
+  }
+}
+
+test "the game's end drops an aim that stands or is being made, and no more can be" {
+  set_time_limit(120s)
+  is_lifted = each(false, true)
+  tab = open_phone()
+  line_up_a_win(tab)
+  tap_at(tab, 730, 400)
+  tab.tap("Throw")
+  tab.finger_down(css("#scene"), 150, 120)
+  if is_lifted { tab.finger_up() }
+  wait(1s)
+  if not is_lifted { tab.finger_up() }
+  expect tab.is_visible("What a wall!") and has_no_aim(tab)
+  tap_at(tab, 150, 120)
+  expect has_no_aim(tab)
+}
+
+test "a standing aim survives the sky, an interrupted touch, and a mouse that passes over" {
+  tab = open_phone()
+  tap_at(tab, 450, 350)
+  tap_at(tab, 400, -30)
+  tab.finger_down(css("#scene"), 150, 120)
+  expect marks(tab) == "0 red"
+  tab.cancel_touch()
+  point_at(tab, 720, 100)
+  tab.hover("Blue")
+  expect stands(tab) and marks(tab) == "3 red"
+
+  // A mouse's click throws where it points, as ever.
+  lob(tab, "Blue", 720, 100)
+  expect patch_colors(tab) == "none none none none blue none" and not tab.is_visible("Throw")
+}
+
+test "the arrows move a standing aim, and Space on Call it off doesn't throw it" {
+  tab = open_phone()
+  tap_at(tab, 450, 80)
+  for _ in 0..24 { tab.press("right") }
+  expect stands(tab) and marks(tab) == "4 red"
+  tab.press_in("Call it off", "space")
+  wait(1s)
+  expect has_no_aim(tab) and figures(tab) == untouched
+}
