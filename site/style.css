@@ -43,6 +43,10 @@
 
 #scene * { pointer-events: none; }
 
+/* A finger can slide a standing aim from any bare part of the quay, even between the controls. */
+.has-standing-aim .tray { pointer-events: none; }
+.has-standing-aim .tray :is(button, .panel), .has-standing-aim #scene .quay { pointer-events: auto; }
+
 /* The wall's frame lights up for the keyboard's focus, in place of a box round the whole picture. */
 #scene:focus { outline: none; }
 #scene:focus-visible { --frame: var(--paper); }

@@ -14,8 +14,14 @@ const wobble = 20.0
 const double_press_milliseconds = 500.0
 const double_press_pixels = 30.0
 
+// A finger that's below the wall moves a standing aim this share of its own way, for precision.
+const slide_share = 0.5
+
 // Dragging back to the painter's bank calls the throw off. `replaced` is the aim that was standing.
 type Drag { pointer: Int, target: Point, replaced: Aim?, is_called_off: Bool = false }
+
+// The place is where the finger last was, in the world.
+type Slide { pointer: Int, place: Point }
 
 // The place is in the window's pixels.
 type Release { place: Point, time_stamp: F64 }
@@ -23,6 +29,7 @@ type Release { place: Point, time_stamp: F64 }
 pub var aim: Aim? = none
 var is_by_finger = false
 var drag: Drag? = none
+var slide: Slide? = none
 var last_release_elsewhere: Release? = none
 
 pub live is_standing = @is_by_finger and @drag is none
@@ -30,13 +37,19 @@ pub live is_called_off = @drag is some(drag) and drag.is_called_off
 pub live forecast = if @aim is some(aim) { play.forecast_for(aim) } else { none }
 
 tested claim if @is_standing { @aim is not none and play.outcome == :playing }
+tested claim if @slide is not none { @is_standing }
 
 pub fn press(event: PointerEvent) {
-  if event.button != 0 or @drag is not none or began_elsewhere(event) { return }
-  if event.touch and play.outcome != :playing { return }
+  if event.button != 0 or @drag is not none or @slide is not none { return }
 
-  hover(event)
   place = place_of(event)
+  if event.touch and @is_standing and place.y > quilt.height {
+    @slide = Slide { pointer: event.id, place }
+    return
+  }
+
+  if began_elsewhere(event) or (event.touch and play.outcome != :playing) { return }
+  hover(event)
   if not quilt.frame.contains(place) { return }
   @drag = Drag {
     pointer: event.id,
@@ -56,11 +69,17 @@ pub fn move(event: PointerEvent) {
     drag.is_called_off = place.y > near_bank
     @aim = if drag.is_called_off { none } else { Aim(drag.target, sweep: sweep) }
   }
+
+  if edit @slide is some(slide) and slide.pointer == event.id {
+    place = place_of(event)
+    @aim = @aim?.slid_by((place - slide.place) * slide_share)
+    slide.place = place
+  }
 }
 
 pub fn release(event: PointerEvent) {
   event.stop_propagation()  // The page takes any other release for one that's elsewhere.
-  if @drag?.pointer != event.id { return }
+  if @drag?.pointer != event.id and @slide?.pointer != event.id { return }
   if event.touch {
     stand(@aim)
     focus_wall()
@@ -107,6 +126,7 @@ pub fn interrupt() {
 
 fn stand(aim: Aim?) {
   @drag = none
+  @slide = none
   @aim = aim
   @is_by_finger = aim is not none
 }

@@ -16,6 +16,7 @@ claim never uses play.replace_game except [play.start, question.choose_wipe]
 view Page() {
   <main
     class="game light"
+    class.has-standing-aim={aiming.is_standing}
     on.keydown={keys.handle(event, keys.anywhere)}
     on.mousedown={aiming.hold_focus(event)}
     on.pointerup={aiming.release_elsewhere(event)}

@@ -1,6 +1,8 @@
 // Lining a throw up by finger. The first wall's patches lie like this:  0 2 4
 //                                                                       1 3 5
 import test_tabs { BrowserTab, css, open_blank_tab, wait }
+import ./rules/aim { Aim }
+import ./rules/level { tour }
 import ./rules/point { Point }
 import ./steps {
   drag_finger, drawn_polygon, figures, forecast_line, line_up_a_win, lob, marks, patch_colors,
@@ -153,4 +155,82 @@ test "the arrows move a standing aim, and Space on Call it off doesn't throw it"
   tab.press_in("Call it off", "space")
   wait(1s)
   expect has_no_aim(tab) and figures(tab) == untouched
+}
+
+// The outline has to be that of the first balloon, thrown along this line.
+fn expect_streak(tab: BrowserTab, from: Point, to: Point) {
+  splash = tour[0].next_splash(tour[0].new_game(), :red, Aim(from, sweep: to - from))
+  for i, corner in drawn_polygon(tab, ".sight .rim").corners {
+    expect corner.distance_to(splash.body.corners[i]) < 0.2
+  }
+}
+
+test "a drag on the canal slides a streak half as far, and a double tap throws it once" {
+  tab = open_phone()
+  drag_finger(tab, Point(100, 120), Point(220, 120))
+  wait(1s)
+  expect figures(tab) == untouched
+  expect forecast_line(tab) == "After this throw: 1 of 6 painted, 0 clashes"
+  drag_finger(tab, Point(300, 580), Point(500, 580))
+  expect_streak(tab, Point(200, 120), Point(320, 120))
+  expect forecast_line(tab) == "After this throw: 2 of 6 painted, 1 clash"
+
+  tab.tap("Blue")
+  button = tab.bounding_box("Throw")
+  for _ in 0..2 {
+    press_at(tab, css("main"), button.x + 20.0, button.y + 20.0, true)
+  }
+
+  wait(2s)
+  expect patch_colors(tab) == "blue none blue none none none"
+  expect tab.is_visible("9 balloons left") and has_no_aim(tab)
+}
+
+test "a slide may begin anywhere below the wall, and end anywhere" {
+  tab = open_phone()
+  drag_finger(tab, Point(100, 120), Point(220, 160))
+
+  // These begin on the forecast's line, on the quay's edge, and on the hint at the window's foot.
+  drag_finger(tab, Point(400, 500), Point(440, 660))
+  expect_streak(tab, Point(120, 200), Point(240, 240))
+  drag_finger(tab, Point(400, 660), Point(400, 400))
+  expect_streak(tab, Point(120, 70), Point(240, 110))
+  drag_finger(tab, Point(400, 1180), Point(600, 1180))
+  expect_streak(tab, Point(220, 70), Point(340, 110))
+  expect stands(tab) and figures(tab) == untouched
+}
+
+test "a slide stops at the wall's edge, leaves it as the finger turns, and can be interrupted" {
+  tab = open_phone()
+  drag_finger(tab, Point(100, 60), Point(220, 100))
+  tab.finger_down(css("#scene"), 600, 600)
+  tab.finger_move(css("#scene"), 100, 300)
+  expect_streak(tab, Point(0, 0), Point(120, 40))
+  tab.finger_move(css("#scene"), 160, 340)
+  tab.cancel_touch()
+  expect_streak(tab, Point(30, 20), Point(150, 60))
+  expect stands(tab)
+}
+
+test "nothing slides with no aim standing, for a mouse, or for a second finger" {
+  tab = open_phone()
+  drag_finger(tab, Point(300, 580), Point(300, 200))
+  expect has_no_aim(tab)
+
+  drag_finger(tab, Point(100, 120), Point(220, 120))
+  point_at(tab, 300, 580)
+  tab.pointer_down()
+  point_at(tab, 500, 300)
+  tab.pointer_up()
+  tab.finger_down(css("#scene"), 300, 580)
+  for y in [580.0, 300.0] {
+    tab.finger_down(css("#scene"), 600, y, finger: 2)
+    tab.finger_move(css("#scene"), 700, y, finger: 2)
+    tab.finger_up(finger: 2)
+  }
+
+  tab.finger_up()
+  wait(1s)
+  expect_streak(tab, Point(100, 120), Point(220, 120))
+  expect figures(tab) == untouched
 }

@@ -17,5 +17,12 @@ pub fn Aim.new(target: Point, sweep: Point = Point {}) -> Aim {
   Aim { target: quilt.frame.bounds().nearest_to(target), sweep: sweep.limited_to(longest_sweep) }
 }
 
+// The target stops at the wall's edge.
+pub fn Aim.slid_by(self, step: Point) -> Aim {
+  claim identical(result.sweep, @sweep)
+
+  Aim { target: quilt.frame.bounds().nearest_to(@target + step), sweep: @sweep }
+}
+
 // This runs from 0 for the steepest arc to 1 for the most glancing.
 pub fn Aim.glance(self) -> F64 { @sweep.length() / longest_sweep }
