@@ -27,7 +27,7 @@ type Slide { pointer: Int, place: Point }
 type Release { place: Point, time_stamp: F64 }
 
 pub var aim: Aim? = none
-var is_by_finger = false
+pub var is_by_finger = false
 var drag: Drag? = none
 var slide: Slide? = none
 var last_release_elsewhere: Release? = none

@@ -27,7 +27,7 @@ fn stands(tab: BrowserTab) -> Bool {
 }
 
 fn has_no_aim(tab: BrowserTab) -> Bool {
-  tab.count(css("#throw-buttons, .sight, .mark, #forecast")) == 0
+  tab.count(css("#throw-buttons, .sight, .marks, #forecast")) == 0
 }
 
 test "a tap replaces a standing aim, which survives turning the phone and can be called off" {

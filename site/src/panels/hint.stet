@@ -5,7 +5,14 @@ import ../play
 fn advice() -> Str {
   glance = aiming.aim?.glance() else 0.0
   if aiming.is_called_off { return "Let go here to keep the balloon." }
-  if aiming.is_standing { return "Pick a bucket, then Throw." }
+  if aiming.is_standing {
+    return if play.can_throw {
+      "Drag on the canal to adjust, then Throw."
+    } else {
+      "Throw waits for this one to land."
+    }
+  }
+
   if glance > 0.5 {
     return "A glancing arc: a long streak that drips. Esc or the quay calls it off."
   }
@@ -14,8 +21,16 @@ fn advice() -> Str {
     return "A slanting arc: a lopsided splash. Stretch it further for a streak."
   }
 
+  if aiming.is_by_finger {
+    return "Lift your finger to line this up, or drag for a streak."
+  }
+
+  if play.game.splashes.is_empty() and aiming.forecast is not none {
+    return "The marks show what this lob will change. Press and drag for a glancing streak."
+  }
+
   if play.game.splashes.is_empty() {
-    return "Pick a bucket, and tap the wall for a steep lob. Press and drag for a glancing streak."
+    return "Pick a bucket. Click the wall to lob, or tap it to line a lob up. Drag for a streak."
   }
 
   if not play.clashes.is_empty() {
@@ -29,4 +44,6 @@ fn advice() -> Str {
   "Color every patch, and keep neighbors different. Touching at a corner is fine."
 }
 
-pub view Hint() { <p id="hint" class.between-buttons={aiming.is_standing}>{advice()}</p> }
+pub view Hint() {
+  <p id="hint" class.between-buttons={aiming.is_standing}><span>{advice()}</span></p>
+}

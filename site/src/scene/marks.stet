@@ -1,6 +1,7 @@
 // The forecast's marks, on the patches and borders that the throw would change.
 import ../play
 import ../rules/borders { Border, shared_edges }
+import ../rules/color { Color }
 import ../rules/forecast { Forecast }
 import ../rules/point { Point }
 import ../rules/polygon { Edge, Polygon }
@@ -17,26 +18,36 @@ live tag_places = @patches.map(tag_place)
 pub view Marks(forecast: Forecast) {
   for i, change in forecast.changes key i {
     color = change else continue
-    <g id="will-turn-{i}" class="mark" transform="translate({paths.of_point(@tag_places[i])})">
-      <rect class="tag" x="-19" y="-19" width="38" height="38" rx="5"/>
-      <rect class="stitches" x="-19" y="-19" width="38" height="38" rx="5" pathLength="16"/>
-      <g transform="scale(1.25)"><Emblem color={color}/></g>
-    </g>
+    <Tag id="will-turn-{i}" place={@tag_places[i]} color={color}/>
   }
   for border in forecast.new_clashes key (border.first, border.second) {
-    edges = edges_of(border)
-    line = paths.of_edges(edges)
-    <g id="will-clash-{border.first}-{border.second}" class="mark will-clash">
-      <path class="rails" d={line}/>
-      <path class="hollow" d={line}/>
-      <Sign place={middle_of(edges)} shape="M-10 -10L10 10M-10 10L10 -10"/>
-    </g>
+    <Cross id="will-clash-{border.first}-{border.second}" edges={edges_of(border)}/>
   }
   for border in forecast.mended_clashes key (border.first, border.second) {
-    <g id="will-mend-{border.first}-{border.second}" class="mark will-mend">
-      <Sign place={middle_of(edges_of(border))} shape="M-13 1L-4 10L13 -11"/>
-    </g>
+    <Tick id="will-mend-{border.first}-{border.second}" edges={edges_of(border)}/>
   }
+}
+
+pub view Tag(place: Point, color: Color, ...g) {
+  <g class="mark" transform="translate({paths.of_point(place)})" ...>
+    <rect class="tag" x="-19" y="-19" width="38" height="38" rx="5"/>
+    <rect class="stitches" x="-19" y="-19" width="38" height="38" rx="5" pathLength="16"/>
+    <g transform="scale(1.25)"><Emblem color={color}/></g>
+  </g>
+}
+
+pub view Cross(edges: [Edge], ...g) {
+  line = paths.of_edges(edges)
+
+  <g class="mark will-clash" ...>
+    <path class="rails" d={line}/>
+    <path class="hollow" d={line}/>
+    <Sign place={middle_of(edges)} shape="M-10 -10L10 10M-10 10L10 -10"/>
+  </g>
+}
+
+pub view Tick(edges: [Edge], ...g) {
+  <g class="mark will-mend" ...><Sign place={middle_of(edges)} shape="M-13 1L-4 10L13 -11"/></g>
 }
 
 view Sign(place: Point, shape: Str) {
