@@ -124,6 +124,25 @@ test "at any size a standing aim's line and buttons cover nothing, and move noth
   }
 }
 
+test "the buckets stay put as an aim comes and goes, even with a narrow column scrolled down" {
+  set_time_limit(120s)
+  tab = open_tab("/")
+  lob(tab, "Blue", 90, 100)
+  lob(tab, "Red", 300, 135)
+  lob(tab, "Green", 60, 270)
+  lob(tab, "Yellow", 190, 240)
+  for width in [305, 320, 340, 360, 390, 420, 472] {
+    tab.resize(width, 300)
+    tap_at(tab, 150, 200)
+    tab.scroll_by(css("#scene"), 0, 2000)
+    before = tab.bounding_boxes(css("#patches, .bucket"))
+    tab.tap("Call it off")
+    expect tab.bounding_boxes(css("#patches, .bucket")) == before
+    tap_at(tab, 720, 100)
+    expect tab.bounding_boxes(css("#patches, .bucket")) == before
+  }
+}
+
 test "at 400% zoom the wall is wide enough to play, and every control can be reached" {
   set_time_limit(120s)
   tab = open_tab("/")

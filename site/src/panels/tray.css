@@ -82,7 +82,8 @@
 
 /* The column beside the wall is narrow. */
 @media (max-width: 29.5rem) and (max-height: 29.5rem) {
-  .tray { align-content: start; padding: 0.25rem; }
+  /* It has room for its longest words, since a page that got shorter would scroll the buckets. */
+  .tray { align-content: start; min-height: clamp(19rem, 58rem - 155vw, 28rem); padding: 0.25rem; }
   .buckets { display: grid; grid-template-columns: repeat(2, minmax(0, 3rem)); gap: 0.2rem; }
   .bucket { width: auto; padding: 0.1rem; border-radius: 0.6rem; }
   .panel { height: auto; padding-inline: 0.25rem; font-size: 0.7rem; }
