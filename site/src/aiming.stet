@@ -84,9 +84,16 @@ pub fn release(event: PointerEvent) {
     stand(@aim)
     focus_wall()
   } else {
-    throw()
-    hover(event)
+    throw_on_release(event)
   }
+}
+
+// Lifting a finger never throws.
+fn throw_on_release(event: PointerEvent) {
+  proved require not event.touch
+
+  throw()
+  hover(event)
 }
 
 // A finger's drag doesn't do this by itself. `Window.focus` could light the frame up, as for a key.
@@ -133,6 +140,8 @@ fn stand(aim: Aim?) {
 
 // The keyboard moves the aim a step at a time, starting from the middle of the wall.
 pub fn nudge(target_step: Point = Point {}, sweep_step: Point = Point {}) {
+  claim never uses play.throw
+
   if @drag is not none { return }
   before = @aim else Aim(quilt.frame.center())
   @aim = Aim(before.target + target_step, sweep: steadied(before.sweep + sweep_step))

@@ -1,4 +1,5 @@
 import ./aiming
+import ./keeping
 import ./keys
 import ./panels/forecast_line { ForecastLine }
 import ./panels/question { Question }
@@ -12,6 +13,21 @@ import ./scene/scene { Scene }
 
 // No control wipes a half-painted wall except "Wipe it", since `play.start` asks first.
 claim never uses play.replace_game except [play.start, question.choose_wipe]
+
+// Aiming is free. Paint, scores and the kept wall change only as a throw lands or a game is
+// replaced, which stops any throw.
+claim never uses play.land except [play.throw]
+claim never uses play.save_score except [play.land]
+claim never uses keeping.keep except [play.land]
+claim never uses keeping.forget_own except [play.replace_game]
+claim never uses play.throw except [aiming.throw, play.replace_game]
+
+// Only letting go with a mouse or a pen, a key or the Throw button can throw.
+claim never uses aiming.throw except [
+  aiming.throw_on_release,
+  keys.handle,
+  throw_buttons.press_throw,
+]
 
 view Page() {
   <main

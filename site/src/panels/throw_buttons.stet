@@ -8,9 +8,12 @@ pub view ThrowButtons() {
     <button
       class="panel throw paint-{play.bucket.name}"
       disabled={not play.can_throw}
-      on.click={aiming.throw()}
+      on.click={press_throw()}
     >
       "Throw"
     </button>
   </div>
 }
+
+// This has a name so that a claim in app.stet can let it throw.
+fn press_throw() { aiming.throw() }
