@@ -1,9 +1,12 @@
 // The first wall's patches lie like this:  0 2 4
 //                                          1 3 5
-import test_tabs { css, open_tab, role, wait }
+import random
+import test_tabs { BrowserTab, css, open_tab, role, wait }
+import ./rules/color { Color }
+import ./rules/point { Point }
 import ./steps {
-  drawn_place, drawn_polygon, figures, forecast_line, launch, line_up_a_win, lob, marks,
-  patch_colors, point_at,
+  drag_finger, drawn_place, drawn_polygon, figures, forecast_line, launch, line_up_a_win, lob,
+  marks, patch_colors, point_at,
 }
 
 with test_tabs
@@ -109,4 +112,45 @@ test "there's no forecast off the wall, or until a balloon lands" {
   expect forecast_line(tab) == "" and marks(tab) == ""
   wait(1s)
   expect forecast_line(tab) == "After this throw: 2 of 6 painted, 0 clashes"
+}
+
+// The patches that each drawn clash lies between, as in "3-5".
+fn drawn_clashes(tab: BrowserTab) -> List<Text> {
+  List.filled_by(tab.count(css(".clash")), i => {
+    id = tab.attribute(css(":nth-child({i + 1} of .clash)"), "id") else panic("a clash has no id")
+    id.replace("clash-", "")
+  })
+}
+
+test "each streak that a finger lines up and slides changes just what was marked" {
+  set_time_limit(120s)
+  tab = open_tab("/")
+  tab.set_frame_rate(10)
+  tab.click("Choose a wall")
+  tab.click(css("#wall-12"))
+  var rng = random.new(2)
+  for _ in 0..12 {
+    wait(1s)
+    from = Point(200.0 + 400.0 * rng.float(), 100.0 + 300.0 * rng.float())
+    drag_finger(tab, from, Point(840.0 * rng.float(), 480.0 * rng.float()))
+    drag_finger(tab, Point(400, 580), Point(840.0 * rng.float(), 600.0 * rng.float()))
+    tab.tap(Color.all[rng.below(4)].label)
+    (marked, line) = (marks(tab), forecast_line(tab))
+    (colors, clashes) = (patch_colors(tab), drawn_clashes(tab))
+    tab.tap("Throw")
+    wait(1s)
+
+    var changes = List<Text>()
+    for i, color in patch_colors(tab).words().list() {
+      if color != colors.words().list()[i] { changes.push("{i} {color}") }
+    }
+
+    now = drawn_clashes(tab)
+    changes += now.filter(border => not clashes.has(border)).map(border => "clash-{border}")
+    changes += clashes.filter(border => not now.has(border)).map(border => "mend-{border}")
+    expect marked == changes.join(", ")
+    counts = tab.texts(css("#painted, #clashes")).join(", ")
+    expect line
+      == if changes.is_empty() { "No patch changes" } else { "After this throw: {counts}" }
+  }
 }
