@@ -2,7 +2,7 @@ import test_tabs { BrowserTab, css, open_blank_tab, open_tab, wait }
 import ./rules/aim { Aim }
 import ./rules/color { Color }
 import ./rules/point { Point }
-import ./steps { figures, launch, line_up_a_win, lob, patch_colors, tally_at, throw }
+import ./steps { figures, launch, line_up_a_win, lob, patch_colors, tally_at, throw, wall_name }
 
 with test_tabs
 
@@ -44,12 +44,13 @@ test "a surprise wall comes back, and the balloon that was in the air isn't spen
   tab.click("Surprise me")
   lob(tab, "Red", 150, 120)
   lob(tab, "Blue", 450, 350)
-  before = picture(tab)
+  (before, name) = (picture(tab), wall_name(tab))
   launch(tab, 700, 100)
   tab.reload()
   wait(1s)
   expect picture(tab) == before and tab.count(css(".dry .splash")) == 2
-  expect tab.is_visible("A Surprise Wall") and tab.is_visible("20 balloons left")
+  expect wall_name(tab) == name and name.starts_with("Surprise Wall ")
+  expect tab.is_visible("20 balloons left")
 }
 
 test "a patch that was held on a tie has the same color on a later visit" {

@@ -6,7 +6,7 @@ import ./rules/aim { Aim }
 import ./rules/attempt { Attempt, Throw }
 import ./rules/color { Color }
 import ./rules/forecast { Forecast }
-import ./rules/level { Level, surprise }
+import ./rules/level { Level, surprise, surprise_count }
 import ./rules/scores { Scores }
 import ./sound
 
@@ -72,7 +72,7 @@ fn replace_game(next: Level) {
 
 pub fn start_surprise() { start(any_surprise()) }
 
-fn any_surprise() -> Level { surprise(u32(Random.below(1_000_000))) }
+fn any_surprise() -> Level { surprise(Random.below(surprise_count)) }
 
 pub fn toggle_answer() { @shows_answer = not @shows_answer }
 

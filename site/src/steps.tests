@@ -80,6 +80,8 @@ pub fn patch_colors(tab: BrowserTab) -> Text {
   names.join(" ")
 }
 
+pub fn wall_name(tab: BrowserTab) -> Text { tab.texts(css("#wall-name")).join("") }
+
 pub fn figures(tab: BrowserTab) -> Text {
   tab.texts(css("#balloons-left, #painted, #clashes")).join(", ")
 }

@@ -1,7 +1,7 @@
 import test_tabs { BrowserTab, css, open_blank_tab, open_tab, wait }
 import ../rules/solutions
 import ../rules/wall { Wall }
-import ../steps { drawn_polygon, figures, lob, paint_first_wall, point_at, throw }
+import ../steps { drawn_polygon, figures, lob, paint_first_wall, point_at, throw, wall_name }
 
 with test_tabs
 
@@ -124,7 +124,7 @@ test "a double click on a wall's card opens that wall, and throws nothing at it"
 test "once the tour is over the page opens at a surprise, and each surprise is new" {
   all_won = tour.map(level => "[{level.seed},{level.par}]").join(",")
   tab = open_with_scores(`{"best":[` + all_won + `]}`)
-  expect tab.is_visible("A Surprise Wall")
+  expect wall_name(tab).strip_prefix("Surprise Wall ")?.to_int() is some(0..=999_999)
   first = tab.attribute(css("#patch-0"), "d")
   tab.click("Choose a wall")
   tab.click("Surprise me")

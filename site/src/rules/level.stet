@@ -27,12 +27,17 @@ pub const tour: List<Level> = [
   Level { seed: 12, name: "The Mapmaker's", patches: 30, balloons: 28, par: 25 },
 ]
 
-// A wall that's off the tour, whichever `pick` is.
-pub fn surprise(pick: u32) -> Level {
-  claim result.number() is none
+pub const surprise_count = 1_000_000
+pub type SurpriseNumber = Int where 0 <= it < surprise_count
 
-  seed = tour.size + 1 + pick
-  Level { seed, name: "A Surprise Wall", patches: 20, balloons: 22, par: 17 }
+// The surprise walls' seeds follow the tour's.
+const first_surprise_seed = tour.size + 1
+
+pub fn surprise(number: SurpriseNumber) -> Level {
+  claim result.number() is none and result.surprise_number() == number
+
+  seed = first_surprise_seed + number
+  Level { seed, name: "Surprise Wall {number}", patches: 20, balloons: 22, par: 17 }
 }
 
 pub fn Level.of_seed(seed: Int) -> Level? {
@@ -40,16 +45,20 @@ pub fn Level.of_seed(seed: Int) -> Level? {
     if level.seed == seed { result == level }
   }
 
-  claim every pick: u32 {
-    if surprise(pick).seed == seed { result == surprise(pick) }
+  claim every number: SurpriseNumber {
+    if surprise(number).seed == seed { result == surprise(number) }
   }
 
   if seed <= tour.size { return tour.first_where(level => level.seed == seed) }
-  surprise(try u32.of(seed - tour.size - 1))
+  surprise(try SurpriseNumber.of(seed - first_surprise_seed))
 }
 
 pub fn Level.number(self) -> Int? {
   if 1 <= @seed <= tour.size { @seed } else { none }
+}
+
+pub fn Level.surprise_number(self) -> SurpriseNumber? {
+  SurpriseNumber.of(@seed - first_surprise_seed)
 }
 
 pub fn Level.next(self) -> Level? { tour.get(try @number()) }

@@ -12,7 +12,7 @@ test "every wall of the tour can be finished with three stars" {
 }
 
 test "a surprise wall can be finished by lobbing its answer at each patch" {
-  level = surprise(u32(each(0..40)))
+  level = surprise(each(0..40))
   var game = level.new_game()
   wall = level.wall()
   for i, patch in wall.patches {
@@ -61,7 +61,7 @@ fn play_in_pairs(level: Level, streaks: Int) -> Game {
 
 test "a surprise wall can be finished with three stars" {
   set_time_limit(120s)
-  level = surprise(u32(each(0..40)))
+  level = surprise(each(0..40))
 
   // A streak also spoils what it crosses, so the best number of them depends on the wall.
   expect [3, 4, 5, 6].any(streaks => {
@@ -95,6 +95,14 @@ test "the tour runs from wall 1 to wall 12, and a surprise isn't on it" {
   for i, level in tour { expect level.number() == i + 1 }
   expect tour[0].next() == tour[1] and tour[11].next() is none
   expect surprise(0).number() is none and surprise(0).next() is none
+}
+
+// A kept wall is found by its seed, so these must never change.
+test "a surprise wall is named by its number, and has the seed that it always had" {
+  expect Level.of_seed(13)?.name == "Surprise Wall 0"
+  expect Level.of_seed(48226)?.name == "Surprise Wall 48213"
+  expect Level.of_seed(1_000_012)?.name == "Surprise Wall 999999"
+  expect Level.of_seed(1_000_013) is none
 }
 
 expect [4, 5, 6, 7, 8, 10].map(used => tour[0].stars(used)) == [3, 3, 2, 2, 1, 1]
