@@ -58,7 +58,7 @@ pub fn Level.number(self) -> Int? {
 }
 
 pub fn Level.surprise_number(self) -> SurpriseNumber? {
-  SurpriseNumber.of(@seed - first_surprise_seed)
+  if @seed < first_surprise_seed { none } else { SurpriseNumber.of(@seed - first_surprise_seed) }
 }
 
 pub fn Level.next(self) -> Level? { tour.get(try @number()) }
