@@ -2,6 +2,7 @@
 import storage
 import ./aiming
 import ./keeping
+import ./linking
 import ./rules/aim { Aim }
 import ./rules/attempt { Attempt, Throw }
 import ./rules/color { Color }
@@ -18,7 +19,8 @@ pub data Flight { aim: Aim, color: Color, progress: F64 = 0.0 }
 live saved_scores = storage.slot("scores", Scores {})
 pub live scores = @saved_scores.value
 
-var attempt = keeping.restore() else Attempt(@scores.first_unfinished() else any_surprise())
+var attempt = keeping.restore()
+  else Attempt(linking.level else @scores.first_unfinished() else any_surprise())
 pub live level = @attempt.level
 pub live game = @attempt.game
 
@@ -26,8 +28,9 @@ pub var bucket = Color.red
 pub var flight: Flight? = none
 pub var shows_answer = false
 
-// The level that will start if the player agrees to wipe this wall.
-var asked_for: Level? = none
+// The level that will start if the player agrees to wipe this wall. A link has to ask too, since
+// the first landing on its wall would replace the one that's kept.
+var asked_for: Level? = if linking.leads_away_from(@level) { linking.level } else { none }
 pub live is_asking = @asked_for is not none
 
 // The answer isn't given away while the wall can still be won, and no balloon flies after the end.
@@ -53,7 +56,10 @@ pub fn start(next: Level) {
   if @game.is_half_painted() { @asked_for = next } else { replace_game(next) }
 }
 
-pub fn keep_painting() { @asked_for = none }
+pub fn keep_painting() {
+  @asked_for = none
+  if linking.leads_away_from(@level) { linking.drop() }
+}
 
 pub fn wipe() {
   if @asked_for is some(next) { replace_game(next) }
@@ -68,6 +74,7 @@ fn replace_game(next: Level) {
   @shows_answer = false
   @attempt = Attempt(next)
   keeping.forget_own()
+  if linking.leads_away_from(next) { linking.drop() }
 }
 
 pub fn start_surprise() { start(any_surprise()) }

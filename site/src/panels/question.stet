@@ -1,6 +1,7 @@
 // The dialog that asks before a half-painted wall is wiped.
 import widgets/dialog
 import ../aiming
+import ../linking
 import ../play
 
 // If the first half of a double click brings the question up, the second may fall on "Wipe it".
@@ -16,6 +17,9 @@ pub view Question() {
     <hgroup>
       <h2>"Wipe this wall?"</h2>
       <p>"It's half painted, and the paint can't be brought back."</p>
+      if linking.level is some(linked) and linked != play.level {
+        <p>"The link that you opened leads to {linked.title()}."</p>
+      }
     </hgroup>
     <div class="row">
       <button class="primary" autofocus on.click={play.keep_painting()}>"Keep painting"</button>

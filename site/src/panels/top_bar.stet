@@ -1,7 +1,6 @@
 import icons { Icon }
 import widgets/tooltips
 import ../play
-import ../rules/level { tour }
 import ../sound
 import ./sheets
 
@@ -9,10 +8,7 @@ pub view TopBar() {
   <header>
     <hgroup>
       <h1>"Four Buckets of Paint"</h1>
-      <p id="wall-name">
-        if play.level.number() is some(number) { "Wall {number} of {tour.size}: " }
-        {play.level.name}
-      </p>
+      <p id="wall-name">{play.level.title()}</p>
     </hgroup>
     <div class="tools">
       <Tool label="Choose a wall" icon={icons.layout_grid} on.press={sheets.open(:gallery)}/>

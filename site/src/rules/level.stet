@@ -61,6 +61,10 @@ pub fn Level.surprise_number(self) -> SurpriseNumber? {
   if @seed < first_surprise_seed { none } else { SurpriseNumber.of(@seed - first_surprise_seed) }
 }
 
+pub fn Level.title(self) -> Text {
+  if @number() is some(number) { "Wall {number} of {tour.size}: {@name}" } else { @name }
+}
+
 pub fn Level.next(self) -> Level? { tour.get(try @number()) }
 
 pub fn Level.wall(self) -> Wall { quilt.generate(@seed, @patches) }

@@ -1,0 +1,123 @@
+import test_tabs { BrowserTab, css, open_blank_tab, open_tab }
+import ./steps { figures, forecast_line, launch, lob, paint_first_wall, point_at, wall_name }
+
+with test_tabs
+
+const wall_one = "Wall 1 of 12: The Boathouse"
+const wall_seven = "Wall 7 of 12: The Tulip Market"
+const bare_seven = "19 balloons left, 0 of 18 painted, 0 clashes"
+const one_lob = "9 balloons left, 1 of 6 painted, 0 clashes"
+
+fn forecast_in_middle(tab: BrowserTab) -> Text {
+  point_at(tab, 420, 240)
+  forecast_line(tab)
+}
+
+test "a link opens a wall of the tour, and a reload shows it again while it's bare" {
+  tab = open_tab("/?wall=7")
+  expect wall_name(tab) == wall_seven and figures(tab) == bare_seven
+  expect forecast_in_middle(tab) == "After this throw: 4 of 18 painted, 5 clashes"
+  tab.reload()
+  expect wall_name(tab) == wall_seven
+
+  tab.click("Start over")
+  launch(tab, 420, 240)
+  tab.reload()
+  expect wall_name(tab) == wall_seven and figures(tab) == bare_seven
+}
+
+test "a link opens a surprise wall by its number" {
+  (query, number, counts) = each(
+    ("48213&from=chat", 48213, "5 of 20 painted, 6 clashes"),
+    ("7#top", 7, "3 of 20 painted, 3 clashes"),
+    ("0", 0, "5 of 20 painted, 6 clashes"),
+    ("999999", 999_999, "4 of 20 painted, 4 clashes"),
+  )
+
+  tab = open_tab("/?surprise={query}")
+  expect wall_name(tab) == "Surprise Wall {number}"
+  expect tab.is_visible("22 balloons left") and tab.is_visible("0 used, 3 stars in 17")
+  expect forecast_in_middle(tab) == "After this throw: {counts}"
+}
+
+test "a linked win is scored, and the link isn't followed again from the next wall" {
+  set_time_limit(120s)
+  tab = open_tab("/?wall=1")
+  paint_first_wall(tab)
+  expect tab.count(css(".verdict .earned")) == 2
+  tab.click("Next wall")
+  tab.reload()
+  expect wall_name(tab) == "Wall 2 of 12: Baker's Yard"
+
+  tab.visit("/?wall=1")
+  expect figures(tab) == "10 balloons left, 0 of 6 painted, 0 clashes"
+  tab.click("Choose a wall")
+  expect tab.count(css("#wall-1 .earned")) == 2
+}
+
+test "going on by a card or Surprise me drops the link, and leaves an address with none alone" {
+  control = each(css("#wall-5"), "Surprise me")
+  for (opened, after) in [("/?from=chat&wall=7", "/"), ("/?from=chat#top", "/?from=chat#top")] {
+    tab = open_tab(opened)
+    tab.click("Choose a wall")
+    tab.click(control)
+    expect tab.address() == after
+    tab.reload()
+    expect wall_name(tab) == wall_one
+  }
+}
+
+test "opening a link brings no paint, and changes no score" {
+  scores = `{"best":[[1,5],[7,18]]}`
+  tab = open_blank_tab()
+  tab.store(:local, "scores", scores)
+  for query in ["wall=7", "wall=7&best=1&used=1&throws=1", "wall=12", "surprise=7", "wall=0"] {
+    tab.visit("/?{query}")
+    expect tab.count(css(".splash")) == 0
+    expect tab.stored_keys(:local) == ["scores"] and tab.stored(:local, "scores") == scores
+  }
+}
+
+test "a link to the wall that's half painted goes back to its paint" {
+  set_time_limit(120s)
+  tab = open_tab("/?wall=1")
+  lob(tab, "Red", 150, 120)
+  tab.reload()
+  for opened in [tab, open_tab("/?wall=1"), open_tab("/")] {
+    expect figures(opened) == one_lob and opened.count(css("dialog")) == 0
+  }
+
+  // Neither answer to Start over is a move to another wall.
+  tab.click("Start over")
+  expect not tab.has_text(css("dialog"), "The link")
+  for button in ["Keep painting", "Start over", "Wipe it"] { tab.click(button) }
+  expect tab.address() == "/?wall=1"
+}
+
+fn open_link_over_paint() -> BrowserTab {
+  tab = open_tab("/")
+  lob(tab, "Red", 150, 120)
+  tab.visit("/?wall=7")
+  tab
+}
+
+test "a link to another wall asks first, until it's answered, and can be turned down" {
+  set_time_limit(120s)
+  tab = open_link_over_paint()
+  tab.reload()
+  expect tab.is_visible("The link that you opened leads to {wall_seven}.")
+  expect tab.is_focused("Keep painting") and figures(open_tab("/")) == one_lob
+  if each(true, false) { tab.click("Keep painting") } else { tab.press("escape") }
+  expect figures(tab) == one_lob
+  tab.reload()
+  expect figures(tab) == one_lob and tab.count(css("dialog")) == 0
+}
+
+test "Wipe it follows the link" {
+  set_time_limit(120s)
+  tab = open_link_over_paint()
+  tab.click("Wipe it")
+  expect figures(tab) == bare_seven and tab.stored(:local, "wall") is none
+  tab.reload()
+  expect figures(tab) == bare_seven and tab.count(css("dialog")) == 0
+}
