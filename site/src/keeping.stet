@@ -1,6 +1,7 @@
 // The half-painted wall that the browser keeps. It isn't in a `storage.slot`, since a tab's game
 // mustn't follow what other tabs save.
 import json { Json }
+import ./linking
 import ./rules/attempt { Attempt, Throw }
 import ./rules/level { Level }
 
@@ -10,8 +11,9 @@ Kept is Json { is_saved = true }
 
 const storage_key = "wall"
 
-// What this tab found when it opened, or has saved since.
-var own_text = Storage.get(:local, storage_key)
+// What this tab found when it opened, or has saved since. A tab that's reloaded on a bare linked
+// wall stays there, and leaves alone whatever another tab has kept meanwhile.
+var own_text = if linking.was_bare() { none } else { Storage.get(:local, storage_key) }
 
 pub fn restore() -> Attempt? { from_text(try @own_text) }
 

@@ -1,10 +1,22 @@
 // The link in the page's address.
 import browser
 import ./rules/level { Level }
-import ./rules/link { Link }
+import ./rules/link { Link, query_for }
+
+const bare_key = "bare-link"
 
 var link = Link.of_query(window.location.search.strip_prefix("?") else "")
 pub live level: Level? = if @link is :to(level) { level } else { none }
+
+// Whether this tab was showing the linked wall, still bare, until it was reloaded.
+pub fn was_bare() -> Bool {
+  @level is some(linked) and Storage.get(:session, bare_key) == query_for(linked)
+}
+
+// If this can't be saved, a reload is taken for a first visit, which at worst asks.
+pub fn note_bare(is_bare: Bool) {
+  _ = Storage.set(:session, bare_key, if is_bare { @level.map(query_for) } else { none })
+}
 
 pub fn leads_away_from(shown: Level) -> Bool { @level is some(linked) and linked != shown }
 

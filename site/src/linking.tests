@@ -121,3 +121,39 @@ test "Wipe it follows the link" {
   tab.reload()
   expect figures(tab) == bare_seven and tab.count(css("dialog")) == 0
 }
+
+test "a bare linked wall is shown again after another tab's landing, and leaves that wall kept" {
+  set_time_limit(120s)
+  (linked, other) = (open_tab("/?wall=7"), open_tab("/"))
+  lob(other, "Red", 150, 120)
+  for _ in 0..2 {
+    linked.reload()
+    expect figures(linked) == bare_seven and linked.count(css("dialog")) == 0
+  }
+
+  linked.click("Start over")
+  expect figures(open_tab("/")) == one_lob
+}
+
+test "a tab that has left a bare linked wall is asked when it opens that link again" {
+  set_time_limit(120s)
+  tab = open_tab("/?wall=7")
+  if each(true, false) {
+    tab.visit("/")
+  } else {
+    tab.click("Choose a wall")
+    tab.click(css("#wall-1"))
+  }
+
+  lob(tab, "Red", 150, 120)
+  tab.visit("/?wall=7")
+  expect tab.is_visible("Wipe it") and figures(tab) == one_lob
+}
+
+test "a link is followed with storage full" {
+  tab = open_blank_tab()
+  tab.set_storage_full(true)
+  tab.visit("/?wall=7")
+  tab.reload()
+  expect figures(tab) == bare_seven
+}

@@ -50,6 +50,14 @@ pub live clashes = @game.clashes()
 pub live outcome = @game.outcome()
 pub live can_throw = @outcome == :playing and @flight is none
 
+live is_bare_link = linking.level == @level and @game.splashes.is_empty()
+
+task note_bare_link {
+  restart on @is_bare_link
+
+  linking.note_bare(@is_bare_link)
+}
+
 // This asks first if the wall is half painted.
 pub fn start(next: Level) {
   aiming.cancel()
