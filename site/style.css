@@ -51,6 +51,30 @@
 #scene:focus { outline: none; }
 #scene:focus-visible { --frame: var(--paper); }
 
+/* This has the scene's own box, and lets every press through to it. */
+.over-scene { grid-area: scene; position: relative; container-type: size; pointer-events: none; }
+
+/* A line of words by the wall. The camera shows 892 by 718 units. */
+.over-scene p {
+  --unit: min(100cqw / 892, 100cqh / 718);
+  position: absolute;
+  inset-inline: 0.25rem;
+  width: fit-content;
+  margin: 0 auto;
+  padding: 0.05em 0.6em;
+  border: 2px solid var(--ink);
+  border-radius: 0.8em;
+  background: var(--paper);
+  font-size: clamp(min(0.75rem, 3.8cqw), 18 * var(--unit), 1.1rem);
+  line-height: 1.25;
+  text-align: center;
+  text-wrap: balance;
+}
+
+@container (max-width: 16.5rem) {
+  .over-scene p { font-size: 0.7rem; }
+}
+
 .panel {
   border: 2px solid var(--ink);
   border-radius: var(--radius);
@@ -81,7 +105,7 @@
 /* In a short window, the controls move beside the wall, and scroll if they must. */
 @media (max-height: 32rem) and (orientation: landscape), (max-height: 29.5rem) {
   .game { grid-template: "scene bar" auto "scene tray" 1fr / minmax(216px, 1fr) minmax(0, 16rem); }
-  #scene { position: sticky; top: 0; height: 100dvh; }
+  #scene, .over-scene { position: sticky; top: 0; height: 100dvh; }
   .game::before { content: ""; grid-area: 1 / 2 / 3 / 3; z-index: 1; background: #4a3e45; }
 }
 

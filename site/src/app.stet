@@ -1,6 +1,8 @@
 import ./aiming
 import ./keeping
 import ./keys
+import ./linking
+import ./panels/bad_link { BadLink }
 import ./panels/forecast_line { ForecastLine }
 import ./panels/question { Question }
 import ./panels/sheets { OpenSheet }
@@ -40,6 +42,7 @@ view Page() {
     <TopBar/>
     <Scene/>
     <ForecastLine/>
+    if linking.is_bad { <BadLink/> }
     <Tray/>
     if aiming.is_standing { <ThrowButtons/> }
     if play.outcome != :playing { <Verdict/> }

@@ -26,7 +26,7 @@ test "the buckets don't hide the tools on a small phone that's held sideways" {
 // The page may scroll, but whatever sticks out of it is cut off.
 fn expect_nothing_hidden(tab: BrowserTab, width: Int) {
   page = tab.bounding_box(css("main"))
-  boxes = tab.bounding_boxes(css("#patches, h1, #wall-name, .bucket, .panel, #hint, #forecast"))
+  boxes = tab.bounding_boxes(css("#patches, h1, #wall-name, .bucket, .panel, #hint, .over-scene p"))
   for i, box in boxes {
     expect not boxes[..i].any(other => other.overlaps(box))
     expect box.x >= 0.0 and box.x + box.width <= F64(width)
@@ -122,6 +122,28 @@ test "at any size a standing aim's line and buttons cover nothing, and move noth
       tab.press("escape")
     }
   }
+}
+
+test "the words on a bad link show and cover nothing at any size, and move nothing as they go" {
+  set_time_limit(5m)
+  tab = open_blank_tab()
+  tab.add_touch_screen()
+  tab.visit("/?wall=0")
+  for width in [305, 320, 360, 480, 520, 530, 568, 844, 865, 1280] {
+    for height in [256, 390, 473, 513, 800] {
+      tab.resize(width, height)
+      tap_at(tab, 400, 200)
+      expect tab.count(css("#bad-link, #forecast, #throw-buttons")) == 3
+      expect_in_view(tab, "#bad-link", width, height)
+      expect_playable(tab, width, height)
+      tab.press("escape")
+    }
+  }
+
+  tab.resize(360, 640)
+  before = tab.bounding_boxes(css("#patches, .bucket"))
+  lob(tab, "Red", 150, 120)
+  expect tab.count(css("#bad-link")) == 0 and tab.bounding_boxes(css("#patches, .bucket")) == before
 }
 
 test "the buckets stay put as an aim comes and goes, even with a narrow column scrolled down" {

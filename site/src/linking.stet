@@ -7,6 +7,7 @@ const bare_key = "bare-link"
 
 var link = Link.of_query(window.location.search.strip_prefix("?") else "")
 pub live level: Level? = if @link is :to(level) { level } else { none }
+pub live is_bad = @link == :bad
 
 // Whether this tab was showing the linked wall, still bare, until it was reloaded.
 pub fn was_bare() -> Bool {

@@ -1,4 +1,4 @@
-import test_tabs { BrowserTab, css, open_blank_tab, open_tab }
+import test_tabs { BrowserTab, css, open_blank_tab, open_tab, role, wait }
 import ./steps { figures, forecast_line, launch, lob, paint_first_wall, point_at, wall_name }
 
 with test_tabs
@@ -156,4 +156,46 @@ test "a link is followed with storage full" {
   tab.visit("/?wall=7")
   tab.reload()
   expect figures(tab) == bare_seven
+}
+
+fn says_bad(tab: BrowserTab) -> Bool {
+  tab.texts(role(:alert)).has("That link doesn't lead to a wall")
+}
+
+test "a bad link opens the first wall, and says so" {
+  numbers = ["wall=0", "wall=13", "wall=07", "wall=7.0", "wall=", "surprise=-1", "surprise=1000000"]
+  others = ["surprise=99999999999999999999999", "wall=2&wall=3", "wall=2&surprise=5"]
+  for query in numbers[..] + others {
+    tab = open_tab("/?{query}")
+    expect wall_name(tab) == wall_one and says_bad(tab)
+  }
+
+  plain = open_tab("/?from=chat")
+  expect wall_name(plain) == wall_one and not says_bad(plain)
+}
+
+test "the words on a bad link stay until a throw, and a reload doesn't bring them back" {
+  tab = open_tab("/?wall=13")
+  for button in ["Blue", "Start over", "How to play", "Close"] { tab.click(button) }
+  point_at(tab, 150, 120)
+  wait(1m)
+  expect says_bad(tab)
+  launch(tab, 150, 120)
+  expect not says_bad(tab)
+  tab.reload()
+  expect not says_bad(tab)
+}
+
+test "a bad link opens the kept wall without asking, and its words go with a change of walls" {
+  set_time_limit(120s)
+  tab = open_tab("/")
+  lob(tab, "Red", 150, 120)
+  tab.visit("/?wall=13")
+  expect figures(tab) == one_lob and tab.count(css("dialog")) == 0
+  for answer in ["Keep painting", "Wipe it"] {
+    expect says_bad(tab)
+    for control in ["Choose a wall", css("#wall-7"), answer] { tab.click(control) }
+  }
+
+  expect figures(tab) == bare_seven and not says_bad(tab)
 }

@@ -76,13 +76,13 @@ pub fn wipe() {
 fn replace_game(next: Level) {
   proved require @asked_for is not none or not @game.is_half_painted()
 
+  if linking.leads_away_from(next) or (linking.is_bad and next != @level) { linking.drop() }
   throw.stop()
   @asked_for = none
   @flight = none
   @shows_answer = false
   @attempt = Attempt(next)
   keeping.forget_own()
-  if linking.leads_away_from(next) { linking.drop() }
 }
 
 pub fn start_surprise() { start(any_surprise()) }
@@ -102,6 +102,7 @@ pub action throw(aim: Aim) {
   skip if running
 
   if not @can_throw { return }
+  if linking.is_bad { linking.drop() }
 
   // The player may pick the next bucket while this balloon is in the air.
   color = @bucket

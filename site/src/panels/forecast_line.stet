@@ -3,7 +3,7 @@
 import ../aiming
 
 pub view ForecastLine() {
-  <div role="status">
+  <div class="over-scene" role="status">
     if aiming.forecast is some(forecast) { <p id="forecast">{forecast.line()}</p> }
   </div>
 }

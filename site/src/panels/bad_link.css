@@ -1,0 +1,17 @@
+/* It's on the canal, under the forecast's place. */
+#bad-link { top: calc(50% + 172 * var(--unit) + 1.8em); color: #c00d62; }
+
+/* In a short window, Throw and Call it off may be there, so it's in the sky. */
+@media (max-height: 32rem) and (orientation: landscape), (max-height: 29.5rem) {
+  #bad-link {
+    top: max(0px, 50% - 318 * var(--unit) - 1.75em);
+    padding-block: 0;
+    border-width: 1px;
+    line-height: 1.1;
+  }
+}
+
+/* Here the forecast has the sky. */
+@container (max-width: 16.5rem) {
+  #bad-link { top: calc(50% + 172 * var(--unit)); }
+}
