@@ -5,6 +5,7 @@ import ./rules/link { Link, query_for }
 
 const bare_key = "bare-link"
 
+var page_address = window.location.origin + window.location.pathname
 var link = Link.of_query(window.location.search.strip_prefix("?") else "")
 pub live level: Level? = if @link is :to(level) { level } else { none }
 pub live is_bad = @link == :bad
@@ -25,7 +26,7 @@ pub fn leads_away_from(shown: Level) -> Bool { @level is some(linked) and linked
 pub fn drop() {
   if @link == :absent { return }
   @link = :absent
-  window.history.replace_state(none, "", page_address())
+  window.history.replace_state(none, "", @page_address)
 }
 
-fn page_address() -> Text { window.location.origin + window.location.pathname }
+pub fn address_for(wall: Level) -> Text { "{@page_address}?{query_for(wall)}" }

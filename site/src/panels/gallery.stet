@@ -4,6 +4,7 @@ import ../play
 import ../rules/level { Level, tour }
 import ../rules/quilt
 import ../scene/paths
+import ./copy_link { CopyLink }
 import ./stars { Stars }
 
 pub view Gallery(on.close) {
@@ -27,6 +28,7 @@ pub view Gallery(on.close) {
         <button on.click={on.close()}>"Close"</button>
       </div>
     </header>
+    <CopyLink/>
     <ol>
       for level in tour {
         <li><Card level={level} on.pick={on.close()}/></li>
