@@ -2,6 +2,7 @@
 // Tries links in browsers that a page test can't stand in for.
 import assert from "node:assert/strict";
 import { withBuiltSite } from "./support/chromium.mjs";
+import { lob } from "./support/wall.mjs";
 
 async function click(tab, label) {
   const place = await tab.run((label) => {
@@ -76,9 +77,61 @@ async function tryCopying(tab, home) {
   }
 }
 
+// The outlines of the patches and of a lob's splash, and the colors that it leaves.
+async function playOneLob(tab) {
+  await lob(tab, "Red", [420, 240]);
+  return tab.run(() =>
+    [...document.querySelectorAll(".patch, .dry .body")].map((it) => [
+      it.getAttribute("class"),
+      it.getAttribute("d"),
+    ]),
+  );
+}
+
+async function tryOtherBrowser(tab, home) {
+  console.log("A link plays the same with storage blocked, and with other sines and powers.");
+  await visit(tab, `${home}?surprise=48213`);
+  const usual = await playOneLob(tab);
+  assert.equal(usual.length, 21);
+  await visit(tab, `${home}?surprise=48213`, () => {
+    // Browsers may round these differently, so a wall mustn't depend on them at all.
+    const inexact = /^(a?(sin|cos|tan)|exp|log|pow|cbrt|hypot)/;
+    for (const name of Object.getOwnPropertyNames(Math)) {
+      if (inexact.test(name)) Math[name] = () => NaN;
+    }
+
+    const block = () => {
+      throw new DOMException("blocked", "SecurityError");
+    };
+
+    for (const name of ["localStorage", "sessionStorage"]) {
+      Object.defineProperty(window, name, { get: block });
+    }
+  });
+
+  assert.deepEqual(await playOneLob(tab), usual);
+}
+
+// A browser closes a dialog in another way if the page hasn't been touched yet.
+async function tryFirstEscape(tab, home) {
+  console.log("Esc, as the first key on the page, turns a link down and keeps the paint.");
+  await visit(tab, `${home}?wall=7`);
+  await tab.until(() => document.querySelector(".question")?.open);
+  for (const type of ["keyDown", "keyUp"]) {
+    await tab.send("Input.dispatchKeyEvent", { type, key: "Escape", windowsVirtualKeyCode: 27 });
+  }
+
+  await tab.until(() => document.querySelector(".question") === null);
+  assert.equal(await tab.run(() => location.href), home);
+  assert.equal(await tab.run(() => document.querySelectorAll(".dry .splash").length), 1);
+}
+
 await withBuiltSite(async (tab) => {
   await tab.send("Page.enable");
   await tab.until(() => document.querySelector(".patch") !== null);
   const home = await tab.run(() => location.href);
+  await tryOtherBrowser(tab, home);
+  await tryFirstEscape(tab, home);
+  await tab.run(() => localStorage.clear());
   await tryCopying(tab, home);
 });

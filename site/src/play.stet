@@ -39,6 +39,9 @@ tested claim if @flight is not none { @game.outcome() == :playing }
 tested claim @game.balloons == @level.balloons and @game.coats.size == @level.patches
 tested claim if @is_asking { @game.is_half_painted() }
 
+// The address never names another wall than this one, except while that link is being asked about.
+tested claim if linking.leads_away_from(@level) { @asked_for == linking.level }
+
 pub live patch_colors = if @shows_answer {
   @game.wall.answer.map(color => some(color))
 } else {
