@@ -47,6 +47,10 @@ pub view Help(on.close) {
       <ForecastLessons/>
       <FingerLessons/>
     </div>
+    <p id="about-links">
+      "Every wall has a link, to try it again or to dare a friend. Open Choose a wall, and press "
+      "Copy link to this wall. A link carries no paint and no score."
+    </p>
     <div class="keyboard">
       <shortcuts.Sheet commands={commands}/>
     </div>
