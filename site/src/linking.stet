@@ -12,7 +12,13 @@ pub live is_bad = @link == :bad
 
 // Whether this tab was showing the linked wall, still bare, until it was reloaded.
 pub fn was_bare() -> Bool {
-  @level is some(linked) and Storage.get(:session, bare_key) == query_for(linked)
+  @level is some(linked) and Storage.get(:session, bare_key) == query_for(linked) and is_reload()
+}
+
+// The note outlasts the page, so it's still there if the tab leaves and opens the link afresh.
+fn is_reload() -> Bool {
+  window.performance.get_entries_by_type("navigation")
+    .any(entry => entry.as<PerformanceNavigationTiming>()?.type == :reload)
 }
 
 // If this can't be saved, a reload is taken for a first visit, which at worst asks.

@@ -150,6 +150,16 @@ test "a tab that has left a bare linked wall is asked when it opens that link ag
   expect tab.is_visible("Wipe it") and figures(tab) == one_lob
 }
 
+test "opening a link afresh asks about another tab's paint, though this tab had it bare" {
+  set_time_limit(120s)
+  (linked, other) = (open_tab("/?wall=7"), open_tab("/"))
+  lob(other, "Red", 150, 120)
+  linked.visit("/?wall=7")
+  expect linked.is_visible("Wipe it")
+  linked.reload()
+  expect linked.is_visible("Wipe it") and figures(linked) == one_lob
+}
+
 test "a link is followed with storage full" {
   tab = open_blank_tab()
   tab.set_storage_full(true)
