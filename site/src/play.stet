@@ -19,8 +19,9 @@ pub data Flight { aim: Aim, color: Color, progress: F64 = 0.0 }
 live saved_scores = storage.slot("scores", Scores {})
 pub live scores = @saved_scores.value
 
-var attempt = keeping.restore()
-  else Attempt(linking.level else @scores.first_unfinished() else any_surprise())
+var attempt =
+  keeping.restore() else Attempt(linking.level else @scores.first_unfinished() else any_surprise())
+
 pub live level = @attempt.level
 pub live game = @attempt.game
 
