@@ -90,3 +90,70 @@ README.md gives each of these as a rule or a gap. Each was tried, and could hurt
   room for its emblem. Lobbing the answer at each patch won each of the 2,200 or so that were played.
 
 No other browser and no real phone was at hand.
+
+## 2027-01-08, a second look, at 9b1aedd
+
+Two more bugs, each seen in the built page in Chromium, with simulated fingers and clicks. The code
+hasn't changed, so the three above still stand. Each case begins on a first visit.
+
+### 1. A player who zooms in on the wall by finger can't get back to the controls
+
+**Input.** By finger at 390 by 844, throw red at (150, 120). Spread two fingers on the row of
+buckets until the page is 2.2 times its size. Flick down from the buckets, to bring the whole height
+of the wall into view. Now try to get back to Throw: pinch, drag up or down, or double tap.
+
+**Right answer.** The page zooms out or moves again, or else it never zooms in this far. README.md
+says "The controls may scroll, but none is covered or out of reach." The wall is only about 370
+pixels wide here, so a player may well want a closer look.
+
+**What it did.** The screen showed part of the wall, the canal and bare quay, with no bucket, Throw
+or other button. Pinches at the top, middle and foot of the screen, drags and a double tap left the
+view where it was. They could only line up an aim, which couldn't be thrown. A reload kept the zoom
+and the place, and turning the phone brought no control into view. A new tab did get out, with the
+paint kept.
+
+It also happened at 412 by 915 (2.2 times), 768 by 1024 (1.8 times) and 360 by 640 (3 times). Where
+the flick stopped with enough of the buckets' row still in view, a pinch there zoomed out.
+
+### 2. A slow double click on "Keep painting" throws a balloon at the wall
+
+This needs a computer that's set for slow double clicks, as it may be for an unsteady hand.
+
+**Input.** By mouse at 1280 by 800, throw red at (150, 120), and press "Start over". Double click
+the middle of "Keep painting", with 0.6 seconds between the clicks and the second counted as click 2.
+
+**Right answer.** The wall is as it was, with "1 used" and no clash. The player asked to keep it, and
+a throw can't be undone. That's what happens with 0.3 seconds between the clicks, and the page
+already keeps a slow double click from choosing "Wipe it".
+
+**What it did.** The second click threw red at the wall behind the button, which left "2 used" and
+3 clashes. A slow double click on "Wipe it", or on wall 6's card, spent the new game's first balloon.
+
+### For the owner to decide
+
+- **A notice can cover the buttons.** With storage blocked or full, a win at 360 by 640 brings up
+  "Your changes couldn't be saved on this device." It covers "Next wall" until "Dismiss" is pressed.
+  Turning the sound off with storage blocked brings it up too, over Throw. README.md says that no
+  control is covered, and doesn't mention the notice.
+- **On a phone held sideways, the buckets aren't on the quay.** At 844 by 390, letting go of a drag
+  over them throws by mouse, and leaves an aim by finger. At 1280 by 800 it calls the throw off. Nor
+  does a drag between the controls slide an aim, though their column has the quay's color. The quay
+  in the picture is just 20 pixels high.
+- **Space doesn't throw while Shift is still down** from stretching a streak.
+
+### What else was tried, and held
+
+- The whole tour by mouse, with a reload in the middle of each wall. It ended with 36 stars.
+- About 12,000 random steps that mixed two fingers, a mouse, a pen, keys, dialogs, resizing and
+  reloads, with about 340 landings. Each splash's body matched its outline, the kept wall had every
+  throw, and nothing was wiped without the question.
+- The layout at 130 sizes, by mouse and by finger, while aiming, in each dialog, and after a win and
+  a loss. High contrast and a large default font, by eye.
+- Broad taps at the wall's edges, taps on a zoomed or scrolled page, a held Enter on "Choose a
+  wall", a double click outside a dialog, dialogs that the browser closes, and muting.
+- The longest streaks from each corner of the wall, by keyboard, and a reload after them.
+- Surprise walls 600000 to 999999, in a native build. Their patches' areas add up to the frame's,
+  and patches that don't touch are over 24 units apart. Lobbing the answer won every tenth one,
+  which is all 40,000 that were played.
+
+No other browser and no real phone was at hand, so bug 1 is worth trying on one.
