@@ -2,33 +2,8 @@
 // Tries links in browsers that a page test can't stand in for.
 import assert from "node:assert/strict";
 import { withBuiltSite } from "./support/chromium.mjs";
+import { click, firstPage, visit } from "./support/page.mjs";
 import { lob } from "./support/wall.mjs";
-
-async function click(tab, label) {
-  const place = await tab.run((label) => {
-    const button = [...document.querySelectorAll("button")].find(
-      (it) => (it.ariaLabel ?? it.textContent) === label,
-    );
-
-    button.scrollIntoView({ block: "nearest" });
-    const { x, y, width, height } = button.getBoundingClientRect();
-    return { x: x + width / 2, y: y + height / 2 };
-  }, label);
-
-  for (const type of ["mousePressed", "mouseReleased"]) {
-    await tab.send("Input.dispatchMouseEvent", { type, ...place, button: "left", clickCount: 1 });
-  }
-}
-
-// `prepare` runs before the page's own code.
-async function visit(tab, url, prepare = () => {}) {
-  const source = `(${prepare})()`;
-  const { identifier } = await tab.send("Page.addScriptToEvaluateOnNewDocument", { source });
-  await tab.run(() => (window.isLeft = true));
-  await tab.send("Page.navigate", { url });
-  await tab.until(() => !window.isLeft && document.querySelector(".patch") !== null);
-  await tab.send("Page.removeScriptToEvaluateOnNewDocument", { identifier });
-}
 
 // Returns what the page says of it.
 async function copyLink(tab) {
@@ -127,9 +102,7 @@ async function tryFirstEscape(tab, home) {
 }
 
 await withBuiltSite(async (tab) => {
-  await tab.send("Page.enable");
-  await tab.until(() => document.querySelector(".patch") !== null);
-  const home = await tab.run(() => location.href);
+  const home = await firstPage(tab);
   await tryOtherBrowser(tab, home);
   await tryFirstEscape(tab, home);
   await tab.run(() => localStorage.clear());

@@ -49,3 +49,17 @@ export async function pixelsAt(tab, places, moment = 0) {
 
   return tab.run(readPixels, data, await toScreen(tab, places));
 }
+
+// These six win the first wall, with two stars.
+export const winningLobs = [
+  ["Red", [150, 120]],
+  ["Blue", [150, 420]],
+  ["Blue", [450, 80]],
+  ["Yellow", [450, 350]],
+  ["Red", [740, 80]],
+  ["Green", [730, 400]],
+];
+
+export async function lobAll(tab, lobs) {
+  for (const [bucket, place] of lobs) await lob(tab, bucket, place);
+}

@@ -1,0 +1,91 @@
+// How the scripts get about the page, press its buttons and read it back.
+
+// Returns whether the browser brought a page back as it was left, without loading it again.
+async function arrive(tab, method, params) {
+  await tab.run(() => {
+    window.isLeft = true;
+    addEventListener("pageshow", (event) => event.persisted && (window.isLeft = false));
+  });
+
+  await tab.send(method, params);
+  const hasArrived = () => !window.isLeft && document.querySelector(".patch") !== null;
+
+  // A question is lost if it's put just as the old page goes.
+  await tab.until(hasArrived).catch(() => tab.until(hasArrived));
+  await drawn(tab);
+  return tab.run(() => window.isLeft === false);
+}
+
+export function drawn(tab) {
+  return tab.run(() => new Promise((done) => requestAnimationFrame(() => setTimeout(done))));
+}
+
+// `prepare` runs before the page's own code.
+export async function visit(tab, url, prepare = () => {}) {
+  await tab.send("Page.enable");
+  const source = `(${prepare})()`;
+  const { identifier } = await tab.send("Page.addScriptToEvaluateOnNewDocument", { source });
+  await arrive(tab, "Page.navigate", { url });
+  await tab.send("Page.removeScriptToEvaluateOnNewDocument", { identifier });
+}
+
+export const reload = (tab) => arrive(tab, "Page.reload");
+
+// A step of -1 is Back, and 1 is Forward.
+export async function travel(tab, step) {
+  const { currentIndex, entries } = await tab.send("Page.getNavigationHistory");
+  return arrive(tab, "Page.navigateToHistoryEntry", { entryId: entries[currentIndex + step].id });
+}
+
+// Returns the page's own address.
+export async function firstPage(tab) {
+  await tab.until(() => document.querySelector(".patch") !== null);
+  return tab.run(() => location.href);
+}
+
+// A card is known by its id, as in "wall-6".
+export function middleOf(tab, label) {
+  return tab.run((label) => {
+    const button = [...document.querySelectorAll("button")].find(
+      (it) => it.id === label || (it.ariaLabel ?? it.textContent) === label,
+    );
+
+    button.scrollIntoView({ block: "nearest" });
+    const { x, y, width, height } = button.getBoundingClientRect();
+    return { x: x + width / 2, y: y + height / 2 };
+  }, label);
+}
+
+export async function click(tab, label) {
+  const place = await middleOf(tab, label);
+  for (const type of ["mousePressed", "mouseReleased"]) {
+    await tab.send("Input.dispatchMouseEvent", { type, ...place, button: "left", clickCount: 1 });
+  }
+
+  await drawn(tab);
+}
+
+// The game in a line, as in "Wall 1, 2 used, asks about Wall 7".
+export function summary(tab) {
+  return tab.run(() => {
+    const text = (selector) => document.querySelector(selector)?.textContent;
+    const wallIn = (words) => words.match(/(Surprise )?Wall \d+/)?.[0] ?? "wiping";
+    const dialog = document.querySelector("dialog:not(.question)");
+    const parts = [
+      wallIn(text("#wall-name")),
+      text("#par").split(",")[0],
+      text("#flying") !== undefined && "a balloon flies",
+      text("#throw-buttons") && "an aim stands",
+      text("#bad-link") && "a bad link",
+      text(".verdict h2"),
+      dialog && `${dialog.ariaLabel} open`,
+      text(".question") && `asks about ${wallIn(text(".question"))}`,
+      document.body.textContent.includes("Something went wrong") && "something went wrong",
+    ];
+
+    return parts.filter(Boolean).join(", ");
+  });
+}
+
+export const starsOn = (tab, card) =>
+  tab.run((id) => document.querySelectorAll(`#${id} .earned`).length, card);
