@@ -1,0 +1,53 @@
+#!/usr/bin/env node
+// Goes Back and Forward to pages that the browser has kept alive, which a page test can't.
+import assert from "node:assert/strict";
+import { withBuiltSite } from "./support/chromium.mjs";
+import { click, firstPage, reload, starsOn, summary, travel, visit } from "./support/page.mjs";
+import { lob, lobAll, winningLobs } from "./support/wall.mjs";
+
+async function revive(tab, step) {
+  assert.ok(await travel(tab, step), "the browser didn't keep the page alive");
+  return summary(tab);
+}
+
+await withBuiltSite(async (tab) => {
+  console.log("Back shows the throws that were made on a later page.");
+  const home = await firstPage(tab);
+  await lobAll(tab, winningLobs.slice(0, 1));
+  await visit(tab, `${home}?wall=7`);
+  await click(tab, "Keep painting");
+  await lobAll(tab, winningLobs.slice(1, 4));
+  assert.equal(await revive(tab, -1), "Wall 1, 4 used");
+  await lob(tab, "Red", [740, 80]);
+  await reload(tab);
+  assert.equal(await summary(tab), "Wall 1, 5 used");
+});
+
+for (const [answer, after] of [
+  ["Keep painting", "Wall 1, 2 used"],
+  ["Wipe it", "Wall 7, 0 used"],
+]) {
+  await withBuiltSite(async (tab) => {
+    console.log(`Back to a bare linked wall asks about newer paint, and takes ${answer}.`);
+    const home = await firstPage(tab);
+    await visit(tab, `${home}?wall=7`);
+    await visit(tab, home);
+    await lobAll(tab, winningLobs.slice(0, 2));
+    assert.equal(await revive(tab, -1), "Wall 1, 2 used, asks about Wall 7");
+    await click(tab, answer);
+    assert.equal(await summary(tab), after);
+    await reload(tab);
+    assert.equal(await summary(tab), after);
+  });
+}
+
+await withBuiltSite(async (tab) => {
+  console.log("Back to a wall that has since been won goes on to the next, with the score.");
+  const home = await firstPage(tab);
+  await lobAll(tab, winningLobs.slice(0, 1));
+  await visit(tab, `${home}?wall=1`);
+  await lobAll(tab, winningLobs.slice(1));
+  assert.equal(await revive(tab, -1), "Wall 2, 0 used");
+  await click(tab, "Choose a wall");
+  assert.equal(await starsOn(tab, "wall-1"), 2);
+});
