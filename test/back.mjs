@@ -1,9 +1,12 @@
 #!/usr/bin/env node
 // Goes Back and Forward to pages that the browser has kept alive, which a page test can't.
 import assert from "node:assert/strict";
+import { setTimeout as sleep } from "node:timers/promises";
 import { withBuiltSite } from "./support/chromium.mjs";
-import { click, firstPage, reload, starsOn, summary, travel, visit } from "./support/page.mjs";
-import { lob, lobAll, winningLobs } from "./support/wall.mjs";
+import {
+  blockStorage, click, firstPage, reload, starsOn, summary, travel, visit,
+} from "./support/page.mjs";
+import { lob, lobAll, mouse, winningLobs } from "./support/wall.mjs";
 
 async function revive(tab, step) {
   assert.ok(await travel(tab, step), "the browser didn't keep the page alive");
@@ -50,4 +53,46 @@ await withBuiltSite(async (tab) => {
   assert.equal(await revive(tab, -1), "Wall 2, 0 used");
   await click(tab, "Choose a wall");
   assert.equal(await starsOn(tab, "wall-1"), 2);
+});
+
+await withBuiltSite(async (tab) => {
+  console.log("A balloon that was left in the air doesn't land on newer paint.");
+  const home = await firstPage(tab);
+  for (const type of ["mousePressed", "mouseReleased"]) await mouse(tab, type, [740, 80]);
+  await visit(tab, `${home}?wall=1`);
+  await lobAll(tab, winningLobs.slice(0, 2));
+  const painted = await summary(tab);
+  await revive(tab, -1);
+  await sleep(1000);
+  assert.equal(await summary(tab), painted);
+});
+
+await withBuiltSite(async (tab) => {
+  console.log("A question that comes back is asked afresh, and again after a reload.");
+  const home = await firstPage(tab);
+  await lob(tab, "Red", [150, 120]);
+  await visit(tab, `${home}?wall=7`);
+  await tab.run(() => document.querySelector(".question .danger").focus());
+  await visit(tab, home);
+
+  // This later page has the same link, and leaves it bare.
+  await visit(tab, `${home}?wall=7`);
+  await click(tab, "Wipe it");
+  assert.equal(await revive(tab, -1), "Wall 1, 0 used");
+  await lobAll(tab, winningLobs.slice(0, 2));
+  assert.equal(await revive(tab, -1), "Wall 1, 2 used, asks about Wall 7");
+  assert.equal(await tab.run(() => document.activeElement.textContent), "Keep painting");
+  await reload(tab);
+  assert.equal(await summary(tab), "Wall 1, 2 used, asks about Wall 7");
+});
+
+await withBuiltSite(async (tab) => {
+  console.log("With storage blocked, each page comes back with its own paint.");
+  const home = await firstPage(tab);
+  await visit(tab, `${home}?wall=7`, blockStorage);
+  await lob(tab, "Red", [150, 120]);
+  await visit(tab, home, blockStorage);
+  await lobAll(tab, winningLobs.slice(0, 2));
+  assert.equal(await revive(tab, -1), "Wall 7, 1 used");
+  assert.equal(await revive(tab, 1), "Wall 1, 2 used");
 });

@@ -16,13 +16,17 @@ import ./scene/scene { Scene }
 // No control wipes a half-painted wall except "Wipe it", since `play.start` asks first.
 claim never uses play.replace_game except [play.start, question.choose_wipe]
 
+// The only other way to lose the open game is to come back after the kept wall has changed.
+claim never uses play.show except [play.replace_game, play.reopen]
+claim never uses play.reopen except [catch_up]
+
 // Aiming is free. Paint, scores and the kept wall change only as a throw lands or a game is
 // replaced, which stops any throw.
 claim never uses play.land except [play.throw]
 claim never uses play.save_score except [play.land]
 claim never uses keeping.keep except [play.land]
 claim never uses keeping.forget_own except [play.replace_game]
-claim never uses play.throw except [aiming.throw, play.replace_game]
+claim never uses play.throw except [aiming.throw, play.show]
 
 // Only letting go with a mouse or a pen, a key or the Throw button can throw.
 claim never uses aiming.throw except [
@@ -30,6 +34,26 @@ claim never uses aiming.throw except [
   keys.handle,
   throw_buttons.press_throw,
 ]
+
+// Back and Forward may bring the page back just as it was left. If the kept wall has changed
+// meanwhile, a landing on this page's old game would replace it.
+task catch_up_on_return {
+  loop {
+    await Window.wait_for(["pagehide"])
+    kept_on_leaving = keeping.stored_text()
+    await Window.wait_for(["pageshow"])
+    if keeping.stored_text() != kept_on_leaving { catch_up() }
+  }
+}
+
+fn catch_up() {
+  aiming.cancel()
+  sheets.close()
+  play.reopen()
+
+  // A question may have been open already, with the focus on its other answer.
+  if play.is_asking { Window.focus("keep-painting") }
+}
 
 view Page() {
   <main

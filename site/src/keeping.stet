@@ -13,7 +13,12 @@ const storage_key = "wall"
 
 // What this tab found when it opened, or has saved since. A tab that's reloaded on a bare linked
 // wall stays there, and leaves alone whatever another tab has kept meanwhile.
-var own_text = if linking.was_bare() { none } else { Storage.get(:local, storage_key) }
+var own_text = if linking.was_bare() { none } else { stored_text() }
+
+// This differs after each landing, whichever page of whichever tab it was on.
+pub fn stored_text() -> Text? { Storage.get(:local, storage_key) }
+
+pub fn read_again() { @own_text = stored_text() }
 
 pub fn restore() -> Attempt? { from_text(try @own_text) }
 
@@ -28,7 +33,7 @@ pub fn keep(attempt: Attempt) {
 
 // If another tab's wall has been kept since, that one stays.
 pub fn forget_own() {
-  if @own_text.take() is some(text) and Storage.get(:local, storage_key) == text { clear() }
+  if @own_text.take() is some(text) and stored_text() == text { clear() }
 }
 
 // This fails only if storage is blocked, and then nothing is kept.

@@ -6,9 +6,15 @@ import ./rules/link { Link, query_for }
 const bare_key = "bare-link"
 
 var page_address = window.location.origin + window.location.pathname
-var link = Link.of_query(window.location.search.strip_prefix("?") else "")
+var link = link_in_address()
 pub live level: Level? = if @link is :to(level) { level } else { none }
 pub live is_bad = @link == :bad
+
+fn link_in_address() -> Link {
+  Link.of_query(window.location.search.strip_prefix("?") else "")
+}
+
+pub fn read_again() { @link = link_in_address() }
 
 // Whether this tab was showing the linked wall, still bare, until it was reloaded.
 pub fn was_bare() -> Bool {

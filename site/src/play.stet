@@ -19,8 +19,7 @@ pub data Flight { aim: Aim, color: Color, progress: F64 = 0.0 }
 live saved_scores = storage.slot("scores", Scores {})
 pub live scores = @saved_scores.value
 
-var attempt =
-  keeping.restore() else Attempt(linking.level else @scores.first_unfinished() else any_surprise())
+var attempt = opening_attempt()
 
 pub live level = @attempt.level
 pub live game = @attempt.game
@@ -29,9 +28,8 @@ pub var bucket = Color.red
 pub var flight: Flight? = none
 pub var shows_answer = false
 
-// The level that will start if the player agrees to wipe this wall. A link has to ask too, since
-// the first landing on its wall would replace the one that's kept.
-var asked_for: Level? = if linking.leads_away_from(@level) { linking.level } else { none }
+// The level that will start if the player agrees to wipe this wall.
+var asked_for = opening_question()
 pub live is_asking = @asked_for is not none
 
 // The answer isn't given away while the wall can still be won, and no balloon flies after the end.
@@ -59,7 +57,32 @@ live is_bare_link = linking.level == @level and @game.splashes.is_empty()
 task note_bare_link {
   restart on @is_bare_link
 
-  linking.note_bare(@is_bare_link)
+  // A tab's pages share one note, so a page that's brought back has to write its own again.
+  loop {
+    linking.note_bare(@is_bare_link)
+    await Window.wait_for(["pageshow"])
+  }
+}
+
+fn opening_attempt() -> Attempt {
+  keeping.restore() else Attempt(linking.level else @scores.first_unfinished() else any_surprise())
+}
+
+// A link has to ask, since the first landing on its wall would replace the one that's kept.
+fn opening_question() -> Level? {
+  if linking.leads_away_from(@level) { linking.level } else { none }
+}
+
+// Gives up this page's game for the one that its address would open now. It saves nothing.
+pub fn reopen() {
+  claim never uses Storage.set
+
+  keeping.read_again()
+  linking.read_again()
+  @saved_scores.read_again()
+  show(opening_attempt())
+  @asked_for = opening_question()
+  @bucket = :red
 }
 
 // This asks first if the wall is half painted.
@@ -81,12 +104,16 @@ fn replace_game(next: Level) {
   proved require @asked_for is not none or not @game.is_half_painted()
 
   if linking.leads_away_from(next) or (linking.is_bad and next != @level) { linking.drop() }
+  show(Attempt(next))
+  keeping.forget_own()
+}
+
+fn show(take next: Attempt) {
   throw.stop()
   @asked_for = none
   @flight = none
   @shows_answer = false
-  @attempt = Attempt(next)
-  keeping.forget_own()
+  @attempt = next
 }
 
 pub fn start_surprise() { start(any_surprise()) }

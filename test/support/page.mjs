@@ -29,6 +29,17 @@ export async function visit(tab, url, prepare = () => {}) {
   await tab.send("Page.removeScriptToEvaluateOnNewDocument", { identifier });
 }
 
+// This is for `visit` to prepare a page with.
+export function blockStorage() {
+  const block = () => {
+    throw new DOMException("blocked", "SecurityError");
+  };
+
+  for (const name of ["localStorage", "sessionStorage"]) {
+    Object.defineProperty(window, name, { get: block });
+  }
+}
+
 export const reload = (tab) => arrive(tab, "Page.reload");
 
 // A step of -1 is Back, and 1 is Forward.

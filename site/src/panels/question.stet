@@ -22,7 +22,9 @@ pub view Question() {
       }
     </hgroup>
     <div class="row">
-      <button class="primary" autofocus on.click={play.keep_painting()}>"Keep painting"</button>
+      <button id="keep-painting" class="primary" autofocus on.click={play.keep_painting()}>
+        "Keep painting"
+      </button>
       <button
         class="danger"
         on.pointerdown={@is_second_press = aiming.began_elsewhere(event)}

@@ -12,7 +12,9 @@ pub fn open(sheet: Sheet) {
   @current = sheet
 }
 
+pub fn close() { @current = none }
+
 pub view OpenSheet() {
-  if @current == :gallery { <Gallery on.close={@current = none}/> }
-  if @current == :help { <Help on.close={@current = none}/> }
+  if @current == :gallery { <Gallery on.close={close()}/> }
+  if @current == :help { <Help on.close={close()}/> }
 }
