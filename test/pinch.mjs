@@ -23,7 +23,7 @@ await withBuiltSite(async (tab) => {
   await pinch(tab, buckets, 100, 340);
   assert.ok((await zoomOf(tab)) > 2);
   await gesture(tab, [buckets], [{ x: 195, y: 840 }]);
-  await pinch(tab, { x: 195, y: (await onWall(tab, [420, 400])).y }, 340, 100);
+  await pinch(tab, { x: 195, y: (await onWall(tab, [420, 400])).y }, 340, 40);
   assert.equal(await zoomOf(tab), 1);
   assert.equal(await summary(tab), "Wall 1, 1 used");
 
@@ -32,7 +32,7 @@ await withBuiltSite(async (tab) => {
   const [aimed, middle] = [await outline(tab), await onWall(tab, [420, 240])];
   await pinch(tab, middle, 100, 340);
   assert.ok((await zoomOf(tab)) > 2);
-  await pinch(tab, middle, 340, 100);
+  await pinch(tab, middle, 340, 40);
   assert.equal(await zoomOf(tab), 1);
   assert.equal(await summary(tab), "Wall 1, 1 used, an aim stands");
   assert.equal(await outline(tab), aimed);

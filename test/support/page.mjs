@@ -100,3 +100,18 @@ export function summary(tab) {
 
 export const starsOn = (tab, card) =>
   tab.run((id) => document.querySelectorAll(`#${id} .earned`).length, card);
+
+// Opens a game of the first wall that has had these lobs, without the wait for each to fly.
+export async function openPainted(tab, home, lobs) {
+  const throws = lobs.map(([bucket, [x, y]]) => ({
+    color: bucket.toLowerCase(),
+    aim: { target: { x, y }, sweep: { x: 0, y: 0 } },
+  }));
+
+  await tab.run((kept) => {
+    localStorage.clear();
+    localStorage.setItem("wall", JSON.stringify(kept));
+  }, { stamp: 0, seed: 1, throws });
+
+  await visit(tab, home);
+}
