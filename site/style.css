@@ -30,14 +30,15 @@
   -webkit-tap-highlight-color: transparent;
 }
 
-/* The scenery spills out of the picture's box, and lies behind the rest of the page. */
+/* The scenery spills out of the picture's box, and lies behind the rest of the page. One finger on
+   it aims, but two have to zoom, since it may be all that a zoomed page shows. */
 #scene {
   grid-area: scene;
   width: 100%;
   height: 100%;
   contain: size;
   overflow: visible;
-  touch-action: none;
+  touch-action: pinch-zoom;
   user-select: none;
 }
 

@@ -20,19 +20,19 @@ await withBuiltSite(async (tab) => {
 
   console.log("A player who has zoomed in and brought the wall into view can pinch out on it.");
   const buckets = { x: 195, y: (await onButton(tab, "Red")).y };
-  await pinch(tab, buckets, 100, 340);
+  await pinch(tab, buckets, 110, 290);
   assert.ok((await zoomOf(tab)) > 2);
   await gesture(tab, [buckets], [{ x: 195, y: 840 }]);
-  await pinch(tab, { x: 195, y: (await onWall(tab, [420, 400])).y }, 340, 40);
+  await pinch(tab, { x: 195, y: (await onWall(tab, [420, 400])).y }, 360, 40);
   assert.equal(await zoomOf(tab), 1);
   assert.equal(await summary(tab), "Wall 1, 1 used");
 
   console.log("An aim stands through a pinch in and out, and can then be thrown.");
   await tap(tab, await onWall(tab, [450, 350]));
   const [aimed, middle] = [await outline(tab), await onWall(tab, [420, 240])];
-  await pinch(tab, middle, 100, 340);
+  await pinch(tab, middle, 110, 290);
   assert.ok((await zoomOf(tab)) > 2);
-  await pinch(tab, middle, 340, 40);
+  await pinch(tab, middle, 360, 40);
   assert.equal(await zoomOf(tab), 1);
   assert.equal(await summary(tab), "Wall 1, 1 used, an aim stands");
   assert.equal(await outline(tab), aimed);

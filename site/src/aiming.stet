@@ -17,8 +17,8 @@ const double_press_pixels = 30.0
 // A finger that's below the wall moves a standing aim this share of its own way, for precision.
 const slide_share = 0.5
 
-// Dragging back to the painter's bank calls the throw off. `replaced` is the aim that was standing.
-type Drag { pointer: Int, target: Point, replaced: Aim?, is_called_off: Bool = false }
+// Dragging back to the painter's bank calls the throw off.
+type Drag { pointer: Int, target: Point, is_called_off: Bool = false }
 
 // The place is where the finger last was, in the world.
 type Slide { pointer: Int, place: Point }
@@ -32,6 +32,9 @@ var drag: Drag? = none
 var slide: Slide? = none
 var last_release_elsewhere: Release? = none
 
+// The aim that was standing as the latest press on the picture began.
+var stood_before: Aim? = none
+
 pub live is_standing = @is_by_finger and @drag is none
 pub live is_called_off = @drag is some(drag) and drag.is_called_off
 pub live forecast = if @aim is some(aim) { play.forecast_for(aim) } else { none }
@@ -40,8 +43,11 @@ tested claim if @is_standing { @aim is not none and play.outcome == :playing }
 tested claim if @slide is not none { @is_standing }
 
 pub fn press(event: PointerEvent) {
-  if event.button != 0 or @drag is not none or @slide is not none { return }
+  if event.button != 0 or @drag is not none or @slide is not none or is_later_finger(event) {
+    return
+  }
 
+  @stood_before = if @is_standing { @aim } else { none }
   place = place_of(event)
   if event.touch and @is_standing and place.y > quilt.height {
     @slide = Slide { pointer: event.id, place }
@@ -51,15 +57,24 @@ pub fn press(event: PointerEvent) {
   if began_elsewhere(event) or (event.touch and play.outcome != :playing) { return }
   hover(event)
   if not quilt.frame.contains(place) { return }
-  @drag = Drag {
-    pointer: event.id,
-    target: place,
-    replaced: if @is_standing { @aim } else { none },
-  }
-
+  @drag = Drag { pointer: event.id, target: place }
   @aim = Aim(place)
   @is_by_finger = event.touch
 }
+
+// A second finger, anywhere on the page, makes this a pinch. If the first has already moved, the
+// browser zooms without canceling either.
+pub fn give_way_to_pinch(event: PointerEvent) {
+  is_finger_aiming = @is_by_finger and (@drag is not none or @slide is not none)
+  if is_finger_aiming and is_later_finger(event) { take_back() }
+}
+
+fn is_later_finger(event: PointerEvent) -> Bool {
+  event.touch and browser.event_of(event.handle)?.as<browser.PointerEvent>()?.is_primary == false
+}
+
+// Undoes the latest press on the picture, which wasn't meant to aim.
+fn take_back() { stand(@stood_before) }
 
 pub fn move(event: PointerEvent) {
   if @drag is none { hover(event) }
@@ -124,11 +139,18 @@ pub fn leave(event: PointerEvent) {
   if @drag is none and not event.touch and not @is_standing { @aim = none }
 }
 
-pub fn cancel() { stand(none) }
+pub fn cancel() {
+  @stood_before = none
+  stand(none)
+}
 
 // The player didn't choose this, so it costs no aim that was standing.
 pub fn interrupt() {
-  stand(if @is_standing { @aim } else { @drag?.replaced })
+  if @drag is not none {
+    take_back()
+  } else {
+    stand(if @is_standing { @aim } else { none })
+  }
 }
 
 fn stand(aim: Aim?) {

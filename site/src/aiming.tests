@@ -4,7 +4,7 @@ import test_tabs { BrowserTab, css, open_tab, wait }
 import ./rules/color { Color }
 import ./rules/level { tour }
 import ./rules/point { Point }
-import ./steps { drawn_polygon, figures, lob, patch_colors, point_at, press_at }
+import ./steps { drawn_polygon, figures, lob, patch_colors, point_at, press_at, tap_at }
 
 with test_tabs
 
@@ -192,9 +192,10 @@ test "a touch that's interrupted throws nothing" {
   expect figures(tab) == untouched and tab.count(css(".sight")) == 0
 }
 
-test "a second finger neither moves the aim nor throws" {
+test "two fingers neither move a standing aim nor throw" {
   tab = open_tab("/")
-  tab.finger_down(css("#scene"), 150, 120)
+  tap_at(tab, 150, 120)
+  tab.finger_down(css("#scene"), 450, 350)
   tab.finger_down(css("#scene"), 720, 100, finger: 2)
   tab.finger_move(css("#scene"), 720, 400, finger: 2)
   tab.finger_up(finger: 2)
@@ -204,6 +205,19 @@ test "a second finger neither moves the aim nor throws" {
   tab.tap("Throw")
   wait(1s)
   expect patch_colors(tab) == "red none none none none none"
+}
+
+test "two fingers line up no aim, even if one of them is on a bucket" {
+  is_wall_first = each(false, true)
+  tab = open_tab("/")
+  if is_wall_first { tab.finger_down(css("#scene"), 150, 120) }
+  tab.finger_down("Blue", 20, 20, finger: 2)
+  if not is_wall_first { tab.finger_down(css("#scene"), 150, 120) }
+  tab.finger_up(finger: 2)
+  tab.finger_up()
+  expect tab.count(css(".sight")) == 0
+  tap_at(tab, 150, 120)
+  expect tab.count(css(".sight")) == 1
 }
 
 // How much of patch 0 lies under the one lob of this color, measured from the drawing alone.

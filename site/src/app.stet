@@ -60,6 +60,7 @@ view Page() {
     class="game light"
     class.has-standing-aim={aiming.is_standing}
     on.keydown={keys.handle(event, keys.anywhere)}
+    on.pointerdown={aiming.give_way_to_pinch(event)}
     on.mousedown={aiming.hold_focus(event)}
     on.pointerup={aiming.release_elsewhere(event)}
   >

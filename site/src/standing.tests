@@ -212,6 +212,20 @@ test "a slide stops at the wall's edge, leaves it as the finger turns, and can b
   expect stands(tab)
 }
 
+test "a pinch that begins as a slide leaves the aim where it stood" {
+  tab = open_phone()
+  drag_finger(tab, Point(100, 120), Point(220, 120))
+  tab.finger_down(css("#scene"), 300, 580)
+  tab.finger_move(css("#scene"), 200, 580)
+  expect_streak(tab, Point(50, 120), Point(170, 120))
+  tab.finger_down(css("#scene"), 500, 580, finger: 2)
+  tab.finger_move(css("#scene"), 100, 580)
+  tab.finger_up(finger: 2)
+  tab.finger_up()
+  expect_streak(tab, Point(100, 120), Point(220, 120))
+  expect stands(tab)
+}
+
 test "nothing slides with no aim standing, for a mouse, or for a second finger" {
   tab = open_phone()
   drag_finger(tab, Point(300, 580), Point(300, 200))
