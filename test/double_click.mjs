@@ -1,35 +1,75 @@
 #!/usr/bin/env node
-// Sends a slow double click, which a page test can't.
+// Sends slow double clicks and a phone's double taps, which a page test can't.
 import assert from "node:assert/strict";
 import { setTimeout as sleep } from "node:timers/promises";
 import { withBuiltSite } from "./support/chromium.mjs";
+import { onButton, tap, usePhone } from "./support/fingers.mjs";
+import { click, clickAt, firstPage, middleOf, summary, visit } from "./support/page.mjs";
 import { lob } from "./support/wall.mjs";
 
-async function click(tab, selector, clickCount) {
-  await tab.until((it) => document.querySelector(it) !== null, selector);
-  const place = await tab.run((it) => {
-    const { x, y, width, height } = document.querySelector(it).getBoundingClientRect();
-    return { x: x + width / 2, y: y + height / 2 };
-  }, selector);
+// Waits long enough for any balloon to land, and for the next press to be a fresh one.
+async function slowDoubleClick(tab, first, second = first) {
+  const place = await middleOf(tab, first);
+  await clickAt(tab, place);
+  await sleep(600);
+  await clickAt(tab, second === first ? place : await middleOf(tab, second), 2);
+  await sleep(1000);
+  return place;
+}
 
-  for (const type of ["mousePressed", "mouseReleased"]) {
-    await tab.send("Input.dispatchMouseEvent", { type, ...place, button: "left", clickCount });
+async function tryClicks(tab) {
+  console.log("The second half of a slow double click doesn't wipe the wall.");
+  await lob(tab, "Red", [150, 120]);
+  await slowDoubleClick(tab, "Start over", "Wipe it");
+  assert.equal(await summary(tab), "Wall 1, 1 used, asks about wiping");
+
+  console.log("Nor does it throw at the wall behind either answer, or behind a card.");
+  await slowDoubleClick(tab, "Keep painting");
+  assert.equal(await summary(tab), "Wall 1, 1 used");
+  await click(tab, "Start over");
+  await slowDoubleClick(tab, "Wipe it");
+  assert.equal(await summary(tab), "Wall 1, 0 used");
+  await click(tab, "Choose a wall");
+  const place = await slowDoubleClick(tab, "wall-6");
+  assert.equal(await summary(tab), "Wall 6, 0 used");
+
+  console.log("A fresh click there throws, and so does each of two slow ones on the wall itself.");
+  for (const count of [1, 2]) {
+    await clickAt(tab, place, count);
+    await tab.until(() => document.querySelector("#flying") === null);
+    assert.equal(await summary(tab), `Wall 6, ${count} used`);
   }
+}
 
-  await sleep(800);
+async function tryTaps(tab, home, query, wall) {
+  await visit(tab, home + query);
+  const place = await onButton(tab, "Choose a wall");
+
+  // The dialog is slow to draw, and the quarter of a second only begins once it has been.
+  await tap(tab, place);
+  const drawnAt = Date.now() / 1000;
+  await sleep(250);
+  await tap(tab, place, drawnAt + 0.25);
+  await sleep(1000);
+  assert.equal(await summary(tab), `${wall}, 0 used, Walls open`);
+  assert.equal(await tab.run(() => location.search), query);
+
+  await tap(tab, await onButton(tab, "Surprise me"));
+  assert.match(await summary(tab), /^Surprise Wall \d+, 0 used$/);
+  assert.equal(await tab.run(() => location.search), "");
 }
 
 await withBuiltSite(async (tab) => {
-  const splashes = () => tab.run(() => document.querySelectorAll(".dry .splash").length);
-  await tab.until(() => document.querySelectorAll(".patch").length === 6);
-  await lob(tab, "Red", [150, 120]);
-  await click(tab, "[aria-label='Start over']", 1);
+  console.log("A double tap on Choose a wall just opens it, and a fresh tap there works.");
+  const home = await firstPage(tab);
+  for (const size of [[360, 640], [390, 844], [844, 390]]) {
+    await usePhone(tab, ...size);
+    await tryTaps(tab, home, "?surprise=48213", "Surprise Wall 48213");
+    await tryTaps(tab, home, "?wall=7", "Wall 7");
+  }
+});
 
-  console.log("The second half of a slow double click doesn't wipe the wall.");
-  await click(tab, ".question .danger", 2);
-  assert.equal(await splashes(), 1);
-
-  console.log("A fresh click does.");
-  await click(tab, ".question .danger", 1);
-  assert.equal(await splashes(), 0);
+await withBuiltSite(async (tab) => {
+  await firstPage(tab);
+  await tryClicks(tab);
 });

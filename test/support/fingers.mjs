@@ -29,10 +29,10 @@ export async function touch(tab, type, places, timestamp) {
   await drawn(tab);
 }
 
-export async function tap(tab, place) {
-  const now = Date.now() / 1000;
-  await touch(tab, "touchStart", [place], now);
-  await touch(tab, "touchEnd", [], now + 0.02);
+// `timestamp` is when the device says that it happened, so a slow machine's tap is as quick as any.
+export async function tap(tab, place, timestamp = Date.now() / 1000) {
+  await touch(tab, "touchStart", [place], timestamp);
+  await touch(tab, "touchEnd", [], timestamp + 0.02);
 }
 
 // Moves the fingers that are down, in a straight line.

@@ -67,14 +67,17 @@ export function middleOf(tab, label) {
   }, label);
 }
 
-export async function click(tab, label) {
-  const place = await middleOf(tab, label);
+// `timestamp` is when the device says that it happened, in seconds.
+export async function clickAt(tab, place, clickCount = 1, timestamp) {
   for (const type of ["mousePressed", "mouseReleased"]) {
-    await tab.send("Input.dispatchMouseEvent", { type, ...place, button: "left", clickCount: 1 });
+    const event = { type, ...place, button: "left", clickCount, timestamp };
+    await tab.send("Input.dispatchMouseEvent", event);
   }
 
   await drawn(tab);
 }
+
+export const click = async (tab, label) => clickAt(tab, await middleOf(tab, label));
 
 // The game in a line, as in "Wall 1, 2 used, asks about Wall 7".
 export function summary(tab) {
