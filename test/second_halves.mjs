@@ -1,0 +1,125 @@
+#!/usr/bin/env node
+// Presses each kind of button and card twice, by mouse and by finger, in a window and at a place that are
+// drawn at random. The second half has to leave all as the first left it.
+import assert from "node:assert/strict";
+import { withBuiltSite } from "./support/chromium.mjs";
+import { drawFrom } from "./support/draw.mjs";
+import { tap, usePhone } from "./support/fingers.mjs";
+import {
+  blockStorage, clickAt, drawn, firstPage, openPainted, summary, visit,
+} from "./support/page.mjs";
+import { lob, toScreen, winningLobs } from "./support/wall.mjs";
+
+const draw = drawFrom(Number(process.env.SEED ?? 1));
+const sizes = [[320, 256], [360, 640], [390, 844], [568, 320], [844, 390], [1280, 800]];
+const now = () => Date.now() / 1000;
+
+// A mouse's pair is too slow for any timer to catch, so only the device's count tells.
+const devices = {
+  mouse: { gaps: [1, 3], press: clickAt },
+  finger: { gaps: [0.1, 0.3], press: (tab, place, _, timestamp) => tap(tab, place, timestamp) },
+};
+
+async function choose(tab, label) {
+  await tab.run((label) => {
+    const buttons = [...document.querySelectorAll("button")];
+    buttons.find((it) => (it.ariaLabel ?? it.textContent) === label).click();
+  }, label);
+
+  await drawn(tab);
+}
+
+// Each screen has the buttons to try on it, and the steps that lead there.
+function screensOf(tab, home) {
+  const painted = (lobs) => () => openPainted(tab, home, lobs);
+  const linked = (prepare) => async () => {
+    await tab.run(() => {
+      try { localStorage.clear(); } catch { /* It's blocked on this page. */ }
+    });
+
+    await visit(tab, `${home}?surprise=48213`, prepare);
+  };
+
+  const refuseCopying = () => (navigator.clipboard.writeText = () => Promise.reject(new Error()));
+  const pressing = (label) => () => choose(tab, label);
+  const lineUp = async () => tap(tab, (await toScreen(tab, [[420, 40]]))[0], now() - 3);
+  const lastLob = () => lob(tab, ...winningLobs[5]);
+  const oneLob = painted(winningLobs.slice(0, 1));
+  return [
+    [".tools button, .bucket:first-child", oneLob],
+    ["#throw-buttons button", oneLob, lineUp],
+    [".question button", oneLob, pressing("Start over")],
+    ["dialog button", oneLob, pressing("How to play")],
+    ["#wall-1, #wall-5, dialog header button", oneLob, pressing("Choose a wall")],
+    [".verdict button", painted(winningLobs.slice(0, 5)), lastLob],
+    [".verdict button", painted(Array(9).fill(winningLobs[0])), lastLob],
+    [".row button, li:nth-child(3n) button", linked(refuseCopying), pressing("Choose a wall")],
+
+    // This is the notice that nothing could be saved, which may cover Throw.
+    ["button:not(main *)", linked(blockStorage), lineUp, pressing("Turn sound off")],
+  ];
+}
+
+async function state(tab) {
+  // A balloon is spent as it's thrown, so its landing is no change.
+  const game = (await summary(tab)).replace(/(\d+) used, a balloon flies/, (_, n) => `${+n + 1} used`);
+  const rest = await tab.run(() => [
+    location.search,
+    document.querySelector("[aria-pressed=true]").ariaLabel,
+    document.querySelector("[aria-label^='Turn sound']").ariaLabel,
+    document.querySelector(".verdict button")?.textContent,
+    document.querySelector("dialog :focus")?.textContent,
+    document.querySelector("#copy-status")?.textContent === "",
+  ]);
+
+  return [game, ...rest];
+}
+
+async function pressTwice(tab, device, selector, index, size) {
+  const { label, count, box } = await tab.run((selector, index) => {
+    const buttons = document.querySelectorAll(selector);
+    const button = buttons[index];
+    button.scrollIntoView({ block: "nearest" });
+    window.wasPressed = false;
+    button.addEventListener("click", () => (window.wasPressed = true));
+    const box = button.getBoundingClientRect().toJSON();
+    return { label: button.ariaLabel ?? button.textContent, count: buttons.length, box };
+  }, selector, index);
+
+  const place = {
+    x: draw.between(box.left + 8, box.right - 8),
+    y: draw.between(box.top + 8, box.bottom - 8),
+  };
+
+  const what = `"${label}" by ${device} at ${size.join(" by ")}`;
+  const { gaps, press } = devices[device];
+  const firstAt = now();
+  await press(tab, place, 1, firstAt);
+  await drawn(tab);
+  assert.ok(await tab.run(() => window.wasPressed), `the first half missed ${what}`);
+  const afterFirst = await state(tab);
+  const nearby = { x: place.x + draw.between(-3, 3), y: place.y + draw.between(-3, 3) };
+  await press(tab, nearby, 2, firstAt + draw.between(...gaps));
+  const afterSecond = await state(tab);
+  const change = `"${afterFirst}" to "${afterSecond}"`;
+  assert.deepEqual(afterSecond, afterFirst, `the second half on ${what} went from ${change}`);
+  return count;
+}
+
+await withBuiltSite(async (tab) => {
+  const home = await firstPage(tab);
+  let pairs = 0;
+  for (const [selector, ...steps] of screensOf(tab, home)) {
+    for (let index = 0, count = 1; index < count; index++) {
+      for (const device of Object.keys(devices)) {
+        const size = draw.oneOf(sizes);
+        await usePhone(tab, ...size);
+        for (const step of steps) await step();
+        count = await pressTwice(tab, device, selector, index, size);
+        pairs += 1;
+      }
+    }
+  }
+
+  console.log(`${pairs} double presses each did just what one would.`);
+});
