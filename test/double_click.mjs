@@ -3,7 +3,7 @@
 import assert from "node:assert/strict";
 import { setTimeout as sleep } from "node:timers/promises";
 import { withBuiltSite } from "./support/chromium.mjs";
-import { onButton, tap, usePhone } from "./support/fingers.mjs";
+import { onButton, onWall, tap, usePhone } from "./support/fingers.mjs";
 import { click, clickAt, firstPage, middleOf, summary, visit } from "./support/page.mjs";
 import { lob } from "./support/wall.mjs";
 
@@ -41,6 +41,48 @@ async function tryClicks(tab) {
   }
 }
 
+async function tryOtherPairs(tab, home) {
+  console.log("A slow second half neither closes a dialog from outside, nor throws once it has.");
+  await visit(tab, `${home}?wall=6`);
+  await slowDoubleClick(tab, "Choose a wall");
+  assert.equal(await summary(tab), "Wall 6, 2 used, Walls open");
+  const outside = await middleOf(tab, "Start over");
+  await clickAt(tab, outside);
+  await sleep(600);
+  await clickAt(tab, outside, 2);
+  assert.equal(await summary(tab), "Wall 6, 2 used");
+
+  console.log("A quick change of buckets counts, and so do keys straight after a double click.");
+  await click(tab, "Yellow");
+  await clickAt(tab, await middleOf(tab, "Green"), 2);
+  assert.equal(await tab.run(() => document.querySelector("[aria-pressed=true]").ariaLabel), "Green");
+  for (const count of [1, 2, 3]) await clickAt(tab, outside, count);
+  assert.equal(await summary(tab), "Wall 6, 2 used, asks about wiping");
+  for (const type of ["keyDown", "keyUp"]) {
+    await tab.send("Input.dispatchKeyEvent", { type, key: "Enter", text: "\r" });
+  }
+
+  assert.equal(await summary(tab), "Wall 6, 2 used");
+}
+
+// Chromium can't be set to count taps this slow as double, so the script gives the count for it.
+async function trySlowTap(tab, home) {
+  console.log("A slow second tap on the wall behind a card lines up no aim.");
+  await visit(tab, home);
+  await tap(tab, await onButton(tab, "Choose a wall"));
+  await sleep(1000);
+  await tap(tab, await onButton(tab, "wall-6"));
+  await sleep(1000);
+  await tap(tab, await onWall(tab, [420, 240]));
+  assert.equal(await summary(tab), "Wall 6, 0 used, an aim stands");
+  await tab.run(() => {
+    const counted = new MouseEvent("mousedown", { detail: 2, bubbles: true });
+    document.querySelector("#scene").dispatchEvent(counted);
+  });
+
+  assert.equal(await summary(tab), "Wall 6, 0 used");
+}
+
 async function tryTaps(tab, home, query, wall) {
   await visit(tab, home + query);
   const place = await onButton(tab, "Choose a wall");
@@ -67,9 +109,12 @@ await withBuiltSite(async (tab) => {
     await tryTaps(tab, home, "?surprise=48213", "Surprise Wall 48213");
     await tryTaps(tab, home, "?wall=7", "Wall 7");
   }
+
+  await trySlowTap(tab, home);
 });
 
 await withBuiltSite(async (tab) => {
-  await firstPage(tab);
+  const home = await firstPage(tab);
   await tryClicks(tab);
+  await tryOtherPairs(tab, home);
 });

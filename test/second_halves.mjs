@@ -2,22 +2,30 @@
 // Presses each kind of button and card twice, by mouse and by finger, in a window and at a place that are
 // drawn at random. The second half has to leave all as the first left it.
 import assert from "node:assert/strict";
+import { setTimeout as sleep } from "node:timers/promises";
 import { withBuiltSite } from "./support/chromium.mjs";
 import { drawFrom } from "./support/draw.mjs";
-import { tap, usePhone } from "./support/fingers.mjs";
+import { onWall, tap, usePhone } from "./support/fingers.mjs";
 import {
   blockStorage, clickAt, drawn, firstPage, openPainted, summary, visit,
 } from "./support/page.mjs";
-import { lob, toScreen, winningLobs } from "./support/wall.mjs";
+import { lob, winningLobs } from "./support/wall.mjs";
 
-const draw = drawFrom(Number(process.env.SEED ?? 1));
+const seed = Number(process.env.SEED ?? 1);
 const sizes = [[320, 256], [360, 640], [390, 844], [568, 320], [844, 390], [1280, 800]];
 const now = () => Date.now() / 1000;
 
-// A mouse's pair is too slow for any timer to catch, so only the device's count tells.
+// `first` is when the first half was. A mouse's pair is too slow for any timer to catch, so only the
+// device's count tells.
 const devices = {
-  mouse: { gaps: [1, 3], press: clickAt },
-  finger: { gaps: [0.1, 0.3], press: (tab, place, _, timestamp) => tap(tab, place, timestamp) },
+  mouse: {
+    pressFirst: (tab, place) => clickAt(tab, place),
+    pressSecond: (tab, place) => sleep(700).then(() => clickAt(tab, place, 2)),
+  },
+  finger: {
+    pressFirst: tap,
+    pressSecond: (tab, place, first) => tap(tab, place, first + 0.25),
+  },
 };
 
 async function choose(tab, label) {
@@ -42,7 +50,9 @@ function screensOf(tab, home) {
 
   const refuseCopying = () => (navigator.clipboard.writeText = () => Promise.reject(new Error()));
   const pressing = (label) => () => choose(tab, label);
-  const lineUp = async () => tap(tab, (await toScreen(tab, [[420, 40]]))[0], now() - 3);
+
+  // This tap is dated early, so that the next one isn't counted as its second half.
+  const lineUp = async () => tap(tab, await onWall(tab, [420, 40]), now() - 3);
   const lastLob = () => lob(tab, ...winningLobs[5]);
   const oneLob = painted(winningLobs.slice(0, 1));
   return [
@@ -75,7 +85,7 @@ async function state(tab) {
   return [game, ...rest];
 }
 
-async function pressTwice(tab, device, selector, index, size) {
+async function pressTwice(tab, device, draw, selector, index, size) {
   const { label, count, box } = await tab.run((selector, index) => {
     const buttons = document.querySelectorAll(selector);
     const button = buttons[index];
@@ -92,34 +102,38 @@ async function pressTwice(tab, device, selector, index, size) {
   };
 
   const what = `"${label}" by ${device} at ${size.join(" by ")}`;
-  const { gaps, press } = devices[device];
   const firstAt = now();
-  await press(tab, place, 1, firstAt);
-  await drawn(tab);
+  await devices[device].pressFirst(tab, place, firstAt);
   assert.ok(await tab.run(() => window.wasPressed), `the first half missed ${what}`);
   const afterFirst = await state(tab);
   const nearby = { x: place.x + draw.between(-3, 3), y: place.y + draw.between(-3, 3) };
-  await press(tab, nearby, 2, firstAt + draw.between(...gaps));
+  await devices[device].pressSecond(tab, nearby, firstAt);
   const afterSecond = await state(tab);
   const change = `"${afterFirst}" to "${afterSecond}"`;
   assert.deepEqual(afterSecond, afterFirst, `the second half on ${what} went from ${change}`);
   return count;
 }
 
-await withBuiltSite(async (tab) => {
+async function tryDevice(tab, device, draw) {
   const home = await firstPage(tab);
   let pairs = 0;
   for (const [selector, ...steps] of screensOf(tab, home)) {
-    for (let index = 0, count = 1; index < count; index++) {
-      for (const device of Object.keys(devices)) {
-        const size = draw.oneOf(sizes);
-        await usePhone(tab, ...size);
-        for (const step of steps) await step();
-        count = await pressTwice(tab, device, selector, index, size);
-        pairs += 1;
-      }
+    for (let index = 0, count = 1; index < count; index++, pairs++) {
+      const size = draw.oneOf(sizes);
+      await usePhone(tab, ...size);
+      for (const step of steps) await step();
+      count = await pressTwice(tab, device, draw, selector, index, size);
     }
   }
 
-  console.log(`${pairs} double presses each did just what one would.`);
-});
+  console.log(`${pairs} double presses by ${device} each did just what one would.`);
+}
+
+// Each browser is closed before a failure in the other is reported.
+const results = await Promise.allSettled(
+  Object.keys(devices).map((device, i) =>
+    withBuiltSite((tab) => tryDevice(tab, device, drawFrom(2 * seed + i))),
+  ),
+);
+
+for (const { reason } of results) assert.ifError(reason);

@@ -1,6 +1,7 @@
 // Where the player is aiming. A press picks the target, a drag flattens the arc, and letting go
 // throws. A finger's aim stays standing instead, until it's thrown or called off.
 import browser
+import ./double_press
 import ./play
 import ./rules/aim { Aim }
 import ./rules/point { Point }
@@ -9,10 +10,6 @@ import ./scene/camera { near_bank, place_of }
 
 // A hand that wobbles less than this during a click still throws a steep lob.
 const wobble = 20.0
-
-// A press that follows a release this soon and this closely is the rest of a double click or tap.
-const double_press_milliseconds = 500.0
-const double_press_pixels = 30.0
 
 // A finger that's below the wall moves a standing aim this share of its own way, for precision.
 const slide_share = 0.5
@@ -23,14 +20,10 @@ type Drag { pointer: Int, target: Point, is_called_off: Bool = false }
 // The place is where the finger last was, in the world.
 type Slide { pointer: Int, place: Point }
 
-// The place is in the window's pixels.
-type Release { place: Point, time_stamp: F64 }
-
 pub var aim: Aim? = none
 pub var is_by_finger = false
 var drag: Drag? = none
 var slide: Slide? = none
-var last_release_elsewhere: Release? = none
 
 // The aim that was standing as the latest press on the picture began.
 var stood_before: Aim? = none
@@ -54,7 +47,7 @@ pub fn press(event: PointerEvent) {
     return
   }
 
-  if began_elsewhere(event) or (event.touch and play.outcome != :playing) { return }
+  if double_press.has_strayed() or (event.touch and play.outcome != :playing) { return }
   hover(event)
   if not quilt.frame.contains(place) { return }
   @drag = Drag { pointer: event.id, target: place }
@@ -74,7 +67,7 @@ fn is_later_finger(event: PointerEvent) -> Bool {
 }
 
 // Undoes the latest press on the picture, which wasn't meant to aim.
-fn take_back() { stand(@stood_before) }
+pub fn take_back() { stand(@stood_before) }
 
 pub fn move(event: PointerEvent) {
   if @drag is none { hover(event) }
@@ -93,7 +86,6 @@ pub fn move(event: PointerEvent) {
 }
 
 pub fn release(event: PointerEvent) {
-  event.stop_propagation()  // The page takes any other release for one that's elsewhere.
   if @drag?.pointer != event.id and @slide?.pointer != event.id { return }
   if event.touch {
     stand(@aim)
@@ -121,18 +113,6 @@ fn focus_wall() {
 // While an aim stands, a tap on a bucket leaves the focus on the wall, where Space throws.
 pub fn hold_focus(event: PointerEvent) {
   if @is_standing { event.prevent_default() }
-}
-
-pub fn release_elsewhere(event: PointerEvent) {
-  place = Point(event.client_x, event.client_y)
-  @last_release_elsewhere = Release { place, time_stamp: event.time_stamp }
-}
-
-// If the first half of a double click closes a dialog, the second falls on the wall behind it.
-pub fn began_elsewhere(event: PointerEvent) -> Bool {
-  first = @last_release_elsewhere else return false
-  event.time_stamp - first.time_stamp < double_press_milliseconds
-    and first.place.distance_to(Point(event.client_x, event.client_y)) < double_press_pixels
 }
 
 pub fn leave(event: PointerEvent) {

@@ -1,4 +1,5 @@
 import ./aiming
+import ./double_press
 import ./keeping
 import ./keys
 import ./linking
@@ -59,10 +60,10 @@ view Page() {
   <main
     class="game light"
     class.has-standing-aim={aiming.is_standing}
+    on.mount={double_press.listen()}
     on.keydown={keys.handle(event, keys.anywhere)}
     on.pointerdown={aiming.give_way_to_pinch(event)}
     on.mousedown={aiming.hold_focus(event)}
-    on.pointerup={aiming.release_elsewhere(event)}
   >
     <TopBar/>
     <Scene/>

@@ -1,11 +1,7 @@
 // The dialog that asks before a half-painted wall is wiped.
 import widgets/dialog
-import ../aiming
 import ../linking
 import ../play
-
-// If the first half of a double click brings the question up, the second may fall on "Wipe it".
-var is_second_press = false
 
 pub view Question() {
   <dialog.AlertDialog
@@ -25,18 +21,10 @@ pub view Question() {
       <button id="keep-painting" class="primary" autofocus on.click={play.keep_painting()}>
         "Keep painting"
       </button>
-      <button
-        class="danger"
-        on.pointerdown={@is_second_press = aiming.began_elsewhere(event)}
-        on.click={choose_wipe(event)}
-      >
-        "Wipe it"
-      </button>
+      <button class="danger" on.click={choose_wipe()}>"Wipe it"</button>
     </div>
   </dialog.AlertDialog>
 }
 
-// A device may count a slower pair of clicks as double than `aiming` does. A key's click counts 0.
-fn choose_wipe(event: PointerEvent) {
-  if event.click_count == 0 or (event.click_count == 1 and not @is_second_press) { play.wipe() }
-}
+// This has a name so that a claim in app.stet can let it wipe.
+fn choose_wipe() { play.wipe() }
