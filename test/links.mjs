@@ -2,8 +2,12 @@
 // Tries links in browsers that a page test can't stand in for.
 import assert from "node:assert/strict";
 import { withBuiltSite } from "./support/chromium.mjs";
-import { click, firstPage, visit } from "./support/page.mjs";
-import { lob } from "./support/wall.mjs";
+import { click, firstPage, reload, summary, visit } from "./support/page.mjs";
+import { lob, lobAll, mouse, winningLobs } from "./support/wall.mjs";
+
+function catchCopy() {
+  navigator.clipboard.writeText = async (text) => void (window.copied = text);
+}
 
 // Returns what the page says of it.
 async function copyLink(tab) {
@@ -16,10 +20,7 @@ async function copyLink(tab) {
 
 async function tryCopying(tab, home) {
   console.log("The link that's copied is the page's own address, path and all.");
-  await visit(tab, `${home}index.html?from=chat&surprise=48213#top`, () => {
-    navigator.clipboard.writeText = async (text) => void (window.copied = text);
-  });
-
+  await visit(tab, `${home}index.html?from=chat&surprise=48213#top`, catchCopy);
   assert.equal(await copyLink(tab), "Link copied");
   assert.equal(await tab.run(() => window.copied), `${home}index.html?surprise=48213`);
 
@@ -101,6 +102,28 @@ async function tryFirstEscape(tab, home) {
   assert.equal(await tab.run(() => document.querySelectorAll(".dry .splash").length), 1);
 }
 
+async function tryPassword(tab, home) {
+  console.log("With a name and password in the address, Next wall goes on, and neither is copied.");
+  const guarded = home.replace("//", "//me:pw@");
+  await visit(tab, `${guarded}?wall=1`);
+  await lobAll(tab, winningLobs);
+  await click(tab, "Next wall");
+  assert.equal(await summary(tab), "Wall 2, 0 used");
+  await reload(tab);
+  assert.equal(await summary(tab), "Wall 2, 0 used");
+  await tab.run(catchCopy);
+  assert.equal(await copyLink(tab), "Link copied");
+  assert.equal(await tab.run(() => window.copied), `${home}?wall=2`);
+
+  console.log("A bad link there doesn't stop a throw.");
+  await tab.run(() => localStorage.clear());
+  await visit(tab, `${guarded}?wall=13`);
+  assert.equal(await summary(tab), "Wall 1, 0 used, a bad link");
+  for (const type of ["mousePressed", "mouseReleased"]) await mouse(tab, type, [150, 120]);
+  await tab.until(() => document.querySelector("#flying") === null);
+  assert.equal(await summary(tab), "Wall 1, 1 used");
+}
+
 await withBuiltSite(async (tab) => {
   const home = await firstPage(tab);
   await tryOtherBrowser(tab, home);
@@ -108,3 +131,5 @@ await withBuiltSite(async (tab) => {
   await tab.run(() => localStorage.clear());
   await tryCopying(tab, home);
 });
+
+await withBuiltSite(async (tab) => tryPassword(tab, await firstPage(tab)));
