@@ -1,0 +1,57 @@
+#!/usr/bin/env node
+// Draws odd addresses for the page, and leaves their links in each way that a player can. Only the
+// link may go from the address, and a copied link has just the host, the path and the wall.
+import assert from "node:assert/strict";
+import { withBuiltSite } from "./support/chromium.mjs";
+import { drawFrom } from "./support/draw.mjs";
+import { click, drawn, firstPage, openPainted, summary, visit } from "./support/page.mjs";
+import { mouse, winningLobs } from "./support/wall.mjs";
+
+const draw = drawFrom(Number(process.env.SEED ?? 1));
+const signIns = ["", "me@", ":pw@", "me:pw@", "m%40e:p%3Fw%23@"];
+const paths = ["/", "/index.html", "//index.html"];
+const endings = ["", "&from=chat", "#top", "#?wall=2"];
+
+// Unlike a click, this is never taken for the second half of a double one.
+async function chooseByKey(tab, selector) {
+  await tab.run((it) => document.querySelector(it).click(), selector);
+  await drawn(tab);
+}
+
+// Each has the link, the paint that's kept, what's then shown, and the steps.
+const waysOut = [
+  ["wall=7", [], "Wall 5, 0 used", async (tab) => {
+    await click(tab, "Choose a wall");
+    await chooseByKey(tab, "#wall-5");
+  }],
+  ["surprise=7", winningLobs.slice(0, 1), "Wall 1, 1 used", (tab) => click(tab, "Keep painting")],
+  ["wall=13", [], "Wall 1, 1 used", async (tab) => {
+    for (const type of ["mousePressed", "mouseReleased"]) await mouse(tab, type, [150, 120]);
+    await tab.until(() => document.querySelector("#flying") === null);
+  }],
+];
+
+async function copiedLink(tab) {
+  await tab.run(() => (navigator.clipboard.writeText = async (text) => void (window.copied = text)));
+  await chooseByKey(tab, "[aria-label='Choose a wall']");
+  await chooseByKey(tab, "button:has(+ #copy-status)");
+  return tab.run(() => window.copied);
+}
+
+await withBuiltSite(async (tab) => {
+  const home = await firstPage(tab);
+  const { host } = new URL(home);
+  for (const signIn of signIns) {
+    for (const [link, lobs, expected, leave] of waysOut) {
+      const path = draw.oneOf(paths);
+      const page = `http://${signIn}${host}${path}`;
+      await openPainted(tab, home, lobs);
+      await visit(tab, `${page}?${link}${draw.oneOf(endings)}`);
+      await leave(tab);
+      const shown = await summary(tab);
+      assert.equal(shown, expected, `leaving ${link} with "${signIn}" at ${path} gave "${shown}"`);
+      assert.equal(await tab.run(() => document.URL), page);
+      assert.equal(await copiedLink(tab), `http://${host}${path}?wall=${shown.match(/\d+/)}`);
+    }
+  }
+});
