@@ -5,6 +5,7 @@ import ./rules/link { Link, query_for }
 
 const bare_key = "bare-link"
 
+// This has no name or password, so it's safe to share.
 var page_address = window.location.origin + window.location.pathname
 var link = link_in_address()
 pub live level: Level? = if @link is :to(level) { level } else { none }
@@ -38,7 +39,9 @@ pub fn leads_away_from(shown: Level) -> Bool { @level is some(linked) and linked
 pub fn drop() {
   if @link == :absent { return }
   @link = :absent
-  window.history.replace_state(none, "", @page_address)
+
+  // The browser refuses an address that has lost its name and password, and `location` hides them.
+  window.history.replace_state(none, "", document.url.cut('?').0)
 }
 
 pub fn address_for(wall: Level) -> Text { "{@page_address}?{query_for(wall)}" }
