@@ -157,3 +157,8 @@ already keeps a slow double click from choosing "Wipe it".
   which is all 40,000 that were played.
 
 No other browser and no real phone was at hand, so bug 1 is worth trying on one.
+
+## Since then
+
+All five bugs above are fixed, and each has tests in test/. The owner's answers to the questions are
+under Limits in README.md.
