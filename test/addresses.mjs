@@ -4,7 +4,7 @@
 import assert from "node:assert/strict";
 import { withBuiltSite } from "./support/chromium.mjs";
 import { drawFrom } from "./support/draw.mjs";
-import { click, drawn, firstPage, openPainted, summary, visit } from "./support/page.mjs";
+import { catchCopy, choose, firstPage, openPainted, summary, visit } from "./support/page.mjs";
 import { mouse, winningLobs } from "./support/wall.mjs";
 
 const draw = drawFrom(Number(process.env.SEED ?? 1));
@@ -12,19 +12,13 @@ const signIns = ["", "me@", ":pw@", "me:pw@", "m%40e:p%3Fw%23@"];
 const paths = ["/", "/index.html", "//index.html"];
 const endings = ["", "&from=chat", "#top", "#?wall=2"];
 
-// Unlike a click, this is never taken for the second half of a double one.
-async function chooseByKey(tab, selector) {
-  await tab.run((it) => document.querySelector(it).click(), selector);
-  await drawn(tab);
-}
-
 // Each has the link, the paint that's kept, what's then shown, and the steps.
 const waysOut = [
   ["wall=7", [], "Wall 5, 0 used", async (tab) => {
-    await click(tab, "Choose a wall");
-    await chooseByKey(tab, "#wall-5");
+    await choose(tab, "Choose a wall");
+    await choose(tab, "wall-5");
   }],
-  ["surprise=7", winningLobs.slice(0, 1), "Wall 1, 1 used", (tab) => click(tab, "Keep painting")],
+  ["surprise=7", winningLobs.slice(0, 1), "Wall 1, 1 used", (tab) => choose(tab, "Keep painting")],
   ["wall=13", [], "Wall 1, 1 used", async (tab) => {
     for (const type of ["mousePressed", "mouseReleased"]) await mouse(tab, type, [150, 120]);
     await tab.until(() => document.querySelector("#flying") === null);
@@ -32,9 +26,9 @@ const waysOut = [
 ];
 
 async function copiedLink(tab) {
-  await tab.run(() => (navigator.clipboard.writeText = async (text) => void (window.copied = text)));
-  await chooseByKey(tab, "[aria-label='Choose a wall']");
-  await chooseByKey(tab, "button:has(+ #copy-status)");
+  await tab.run(catchCopy);
+  await choose(tab, "Choose a wall");
+  await choose(tab, "Copy link to this wall");
   return tab.run(() => window.copied);
 }
 

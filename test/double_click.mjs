@@ -55,7 +55,8 @@ async function tryOtherPairs(tab, home) {
   console.log("A quick change of buckets counts, and so do keys straight after a double click.");
   await click(tab, "Yellow");
   await clickAt(tab, await middleOf(tab, "Green"), 2);
-  assert.equal(await tab.run(() => document.querySelector("[aria-pressed=true]").ariaLabel), "Green");
+  const picked = await tab.run(() => document.querySelector("[aria-pressed=true]").ariaLabel);
+  assert.equal(picked, "Green");
   for (const count of [1, 2, 3]) await clickAt(tab, outside, count);
   assert.equal(await summary(tab), "Wall 6, 2 used, asks about wiping");
   for (const type of ["keyDown", "keyUp"]) {

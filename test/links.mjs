@@ -2,12 +2,8 @@
 // Tries links in browsers that a page test can't stand in for.
 import assert from "node:assert/strict";
 import { withBuiltSite } from "./support/chromium.mjs";
-import { click, firstPage, reload, summary, visit } from "./support/page.mjs";
+import { catchCopy, click, firstPage, reload, summary, visit } from "./support/page.mjs";
 import { lob, lobAll, mouse, winningLobs } from "./support/wall.mjs";
-
-function catchCopy() {
-  navigator.clipboard.writeText = async (text) => void (window.copied = text);
-}
 
 // Returns what the page says of it.
 async function copyLink(tab) {

@@ -1,13 +1,13 @@
 #!/usr/bin/env node
-// Presses each kind of button and card twice, by mouse and by finger, in a window and at a place that are
-// drawn at random. The second half has to leave all as the first left it.
+// Presses each kind of button and card twice, by mouse and by finger, in a window and at a place
+// that are drawn at random. The second half has to leave all as the first left it.
 import assert from "node:assert/strict";
 import { setTimeout as sleep } from "node:timers/promises";
 import { withBuiltSite } from "./support/chromium.mjs";
 import { drawFrom } from "./support/draw.mjs";
 import { onWall, tap, usePhone } from "./support/fingers.mjs";
 import {
-  blockStorage, clickAt, drawn, firstPage, openPainted, summary, visit,
+  blockStorage, choose, clickAt, firstPage, openPainted, summary, visit,
 } from "./support/page.mjs";
 import { lob, winningLobs } from "./support/wall.mjs";
 
@@ -15,8 +15,8 @@ const seed = Number(process.env.SEED ?? 1);
 const sizes = [[320, 256], [360, 640], [390, 844], [568, 320], [844, 390], [1280, 800]];
 const now = () => Date.now() / 1000;
 
-// `first` is when the first half was. A mouse's pair is too slow for any timer to catch, so only the
-// device's count tells.
+// `first` is when the first half was. A mouse's pair is too slow for any timer to catch, so only
+// the device's count tells.
 const devices = {
   mouse: {
     pressFirst: (tab, place) => clickAt(tab, place),
@@ -27,15 +27,6 @@ const devices = {
     pressSecond: (tab, place, first) => tap(tab, place, first + 0.25),
   },
 };
-
-async function choose(tab, label) {
-  await tab.run((label) => {
-    const buttons = [...document.querySelectorAll("button")];
-    buttons.find((it) => (it.ariaLabel ?? it.textContent) === label).click();
-  }, label);
-
-  await drawn(tab);
-}
 
 // Each screen has the buttons to try on it, and the steps that lead there.
 function screensOf(tab, home) {
@@ -72,7 +63,8 @@ function screensOf(tab, home) {
 
 async function state(tab) {
   // A balloon is spent as it's thrown, so its landing is no change.
-  const game = (await summary(tab)).replace(/(\d+) used, a balloon flies/, (_, n) => `${+n + 1} used`);
+  const landed = (_, used) => `${Number(used) + 1} used`;
+  const game = (await summary(tab)).replace(/(\d+) used, a balloon flies/, landed);
   const rest = await tab.run(() => [
     location.search,
     document.querySelector("[aria-pressed=true]").ariaLabel,

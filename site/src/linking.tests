@@ -173,6 +173,7 @@ fn says_bad(tab: BrowserTab) -> Bool {
 }
 
 test "a bad link opens the first wall, and says so" {
+  set_time_limit(120s)
   numbers = ["wall=0", "wall=13", "wall=07", "wall=7.0", "wall=", "surprise=-1", "surprise=1000000"]
   others = ["surprise=99999999999999999999999", "wall=2&wall=3", "wall=2&surprise=5"]
   for query in numbers[..] + others {

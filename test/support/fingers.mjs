@@ -52,10 +52,13 @@ export async function lift(tab) {
 
 // One finger drags, or two pinch. They come down one after the other, as real ones do.
 export async function gesture(tab, from, to) {
-  for (let down = 1; down <= from.length; down++) await touch(tab, "touchStart", from.slice(0, down));
+  for (let n = 1; n <= from.length; n++) await touch(tab, "touchStart", from.slice(0, n));
   await glide(tab, from, to);
   await lift(tab);
 }
 
 export const apart = ({ x, y }, gap) => [{ x: x - gap / 2, y }, { x: x + gap / 2, y }];
-export const pinch = (tab, middle, from, to) => gesture(tab, apart(middle, from), apart(middle, to));
+
+export function pinch(tab, middle, from, to) {
+  return gesture(tab, apart(middle, from), apart(middle, to));
+}

@@ -40,6 +40,11 @@ export function blockStorage() {
   }
 }
 
+// From now on, what the page copies goes to `window.copied`.
+export function catchCopy() {
+  navigator.clipboard.writeText = async (text) => void (window.copied = text);
+}
+
 export const reload = (tab) => arrive(tab, "Page.reload");
 
 // A step of -1 is Back, and 1 is Forward.
@@ -54,17 +59,26 @@ export async function firstPage(tab) {
   return tab.run(() => location.href);
 }
 
-// A card is known by its id, as in "wall-6".
-export function middleOf(tab, label) {
-  return tab.run((label) => {
-    const button = [...document.querySelectorAll("button")].find(
+// Returns the code that finds a button. A card is known by its id, as in "wall-6".
+function button(label) {
+  const find = (label) =>
+    [...document.querySelectorAll("button")].find(
       (it) => it.id === label || (it.ariaLabel ?? it.textContent) === label,
     );
 
-    button.scrollIntoView({ block: "nearest" });
-    const { x, y, width, height } = button.getBoundingClientRect();
-    return { x: x + width / 2, y: y + height / 2 };
-  }, label);
+  return `(${find})(${JSON.stringify(label)})`;
+}
+
+export async function middleOf(tab, label) {
+  await tab.run(`() => ${button(label)}.scrollIntoView({ block: "nearest" })`);
+  const box = await tab.run(`() => ${button(label)}.getBoundingClientRect().toJSON()`);
+  return { x: box.x + box.width / 2, y: box.y + box.height / 2 };
+}
+
+// This presses a button as a key would, so it's never half of a double click.
+export async function choose(tab, label) {
+  await tab.run(`() => ${button(label)}.click()`);
+  await drawn(tab);
 }
 
 // `timestamp` is when the device says that it happened, in seconds.
