@@ -4,7 +4,7 @@ import assert from "node:assert/strict";
 import { setTimeout as sleep } from "node:timers/promises";
 import { withBuiltSite } from "./support/chromium.mjs";
 import {
-  blockStorage, click, firstPage, reload, starsOn, summary, travel, visit,
+  blockStorage, click, firstPage, reload, starsOn, summary, textOf, travel, visit,
 } from "./support/page.mjs";
 import { lob, lobAll, mouse, winningLobs } from "./support/wall.mjs";
 
@@ -53,6 +53,22 @@ await withBuiltSite(async (tab) => {
   assert.equal(await revive(tab, -1), "Wall 2, 0 used");
   await click(tab, "Choose a wall");
   assert.equal(await starsOn(tab, "wall-1"), 2);
+});
+
+await withBuiltSite(async (tab) => {
+  console.log("A page that comes back as it was left has the newer score, and doesn't spoil it.");
+  const home = await firstPage(tab);
+  await visit(tab, `${home}?wall=1`);
+  await lobAll(tab, winningLobs);
+  assert.equal(await revive(tab, -1), "Wall 1, 0 used");
+  await click(tab, "Choose a wall");
+  assert.equal(await textOf(tab, "dialog hgroup p"), "2 of 36 stars");
+  await click(tab, "Close");
+  await lobAll(tab, [winningLobs[0], winningLobs[0], ...winningLobs]);
+  assert.equal(await summary(tab), "Wall 1, 8 used, What a wall!");
+  assert.equal(await tab.run(() => document.querySelectorAll(".verdict .earned").length), 1);
+  await click(tab, "Choose a wall");
+  assert.equal(await textOf(tab, "dialog hgroup p"), "2 of 36 stars");
 });
 
 await withBuiltSite(async (tab) => {

@@ -1,5 +1,5 @@
 import test_tabs { css, open_tab, wait }
-import ./steps { drawn_polygon, figures, line_up_a_win, lob, patch_colors, point_at }
+import ./steps { drawn_polygon, figures, forecast_line, line_up_a_win, lob, patch_colors, point_at }
 
 with test_tabs
 
@@ -70,6 +70,21 @@ test "Space on a button presses it, and keys do nothing to the wall while the he
   tab.press("space")
   wait(1s)
   expect not tab.is_visible("Corners don't count") and tab.is_visible("10 balloons left")
+}
+
+test "opening the help by its key drops the arrows' aim" {
+  tab = open_tab("/")
+  tab.press("right")
+  expect forecast_line(tab) == "After this throw: 2 of 6 painted, 1 clash"
+  tab.press("?")
+  expect tab.is_visible("Corners don't count") and forecast_line(tab) == ""
+  for key in ["escape", "space"] { tab.press(key) }
+  wait(1s)
+  expect tab.is_visible("0 used, 3 stars in 5")
+
+  for key in ["right", "space"] { tab.press(key) }
+  wait(1s)
+  expect tab.is_visible("1 used, 3 stars in 5") and tab.texts(css("#clashes")) == ["1 clash"]
 }
 
 test "Escape calls off a drag" {

@@ -1,5 +1,6 @@
 import test_tabs { BrowserTab, css, open_blank_tab, open_tab, role, wait }
-import ./steps { figures, forecast_line, launch, lob, paint_first_wall, point_at, wall_name }
+import ./rules/solutions
+import ./steps { figures, forecast_line, launch, lob, paint_first_wall, point_at, throw, wall_name }
 
 with test_tabs
 
@@ -53,6 +54,20 @@ test "a linked win is scored, and the link isn't followed again from the next wa
   expect figures(tab) == "10 balloons left, 0 of 6 painted, 0 clashes"
   tab.click("Choose a wall")
   expect tab.count(css("#wall-1 .earned")) == 2
+}
+
+test "winning the last wall by its link leads to a surprise, which drops the link" {
+  set_time_limit(120s)
+  tab = open_tab("/?wall=12")
+  for (color, aim) in solutions.for_wall(12) { throw(tab, color, aim) }
+  expect tab.count(css(".verdict .earned")) == 3
+  expect tab.is_visible("You finished it with 24 balloons.")
+  expect tab.texts(css(".verdict button")) == ["Paint it again", "Surprise wall"]
+  tab.click("Surprise wall")
+  expect wall_name(tab).starts_with("Surprise Wall ") and tab.address() == "/"
+  expect figures(tab) == "22 balloons left, 0 of 20 painted, 0 clashes"
+  tab.reload()
+  expect wall_name(tab) == wall_one
 }
 
 test "going on by a card or Surprise me drops the link, and leaves an address with none alone" {

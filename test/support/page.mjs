@@ -115,6 +115,10 @@ export function summary(tab) {
   });
 }
 
+// This is null if there's no such element.
+export const textOf = (tab, selector) =>
+  tab.run((it) => document.querySelector(it)?.textContent.trim() ?? null, selector);
+
 export const starsOn = (tab, card) =>
   tab.run((id) => document.querySelectorAll(`#${id} .earned`).length, card);
 

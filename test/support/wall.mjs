@@ -8,9 +8,10 @@ export function toScreen(tab, places) {
   }, places);
 }
 
-export async function mouse(tab, type, place) {
+export async function mouse(tab, type, place, pointerType = "mouse") {
   const [{ x, y }] = await toScreen(tab, [place]);
-  await tab.send("Input.dispatchMouseEvent", { type, x, y, button: "left", clickCount: 1 });
+  const event = { type, x, y, button: "left", clickCount: 1, pointerType };
+  await tab.send("Input.dispatchMouseEvent", event);
 }
 
 export function pick(tab, bucket) {

@@ -112,6 +112,18 @@ test "picking the wall that's half painted keeps its paint" {
   expect figures(tab) == "9 balloons left, 1 of 6 painted, 0 clashes"
 }
 
+test "picking the wall that has just been won starts it bare, and keeps its score" {
+  set_time_limit(120s)
+  tab = open_tab("/")
+  paint_first_wall(tab)
+  tab.click("Choose a wall")
+  tab.click(css("#wall-1"))
+  expect tab.count(css("dialog, .splash")) == 0 and tab.is_visible("0 used, 3 stars in 5")
+  expect wall_name(tab) == "Wall 1 of 12: The Boathouse"
+  tab.click("Choose a wall")
+  expect tab.is_visible("2 of 36 stars")
+}
+
 test "a double click on a wall's card opens that wall, and throws nothing at it" {
   tab = open_tab("/")
   tab.click("Choose a wall")
