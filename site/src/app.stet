@@ -13,6 +13,7 @@ import ./panels/tray { Tray }
 import ./panels/verdict { Verdict }
 import ./play
 import ./scene/scene { Scene }
+import ./scoring
 
 // No control wipes a half-painted wall except "Wipe it", since `play.start` asks first.
 claim never uses play.replace_game except [play.start, question.choose_wipe]
@@ -24,7 +25,7 @@ claim never uses play.reopen except [catch_up]
 // Aiming is free. Paint, scores and the kept wall change only as a throw lands or a game is
 // replaced, which stops any throw.
 claim never uses play.land except [play.throw]
-claim never uses play.save_score except [play.land]
+claim never uses scoring.save except [play.land]
 claim never uses keeping.keep except [play.land]
 claim never uses keeping.forget_own except [play.replace_game]
 claim never uses play.throw except [aiming.throw, play.show]

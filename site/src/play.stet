@@ -1,5 +1,4 @@
 // The game that's being played.
-import storage
 import ./aiming
 import ./keeping
 import ./linking
@@ -8,16 +7,13 @@ import ./rules/attempt { Attempt, Throw }
 import ./rules/color { Color }
 import ./rules/forecast { Forecast }
 import ./rules/level { Level, surprise, surprise_count }
-import ./rules/scores { Scores }
+import ./scoring
 import ./sound
 
 const flight_milliseconds = 620.0
 
 // A balloon in the air. `progress` runs from 0 to 1.
 pub data Flight { aim: Aim, color: Color, progress: F64 = 0.0 }
-
-live saved_scores = storage.slot("scores", Scores {})
-pub live scores = @saved_scores.value
 
 var attempt = opening_attempt()
 
@@ -65,7 +61,8 @@ task note_bare_link {
 }
 
 fn opening_attempt() -> Attempt {
-  keeping.restore() else Attempt(linking.level else @scores.first_unfinished() else any_surprise())
+  keeping.restore()
+    else Attempt(linking.level else scoring.scores.first_unfinished() else any_surprise())
 }
 
 // A link has to ask, since the first landing on its wall would replace the one that's kept.
@@ -79,7 +76,7 @@ pub fn reopen() {
 
   keeping.read_again()
   linking.read_again()
-  @saved_scores.read_again()
+  scoring.read()
   show(opening_attempt())
   @asked_for = opening_question()
   @bucket = :red
@@ -146,7 +143,7 @@ fn land(aim: Aim, color: Color) {
   clashes_before = @clashes.size
   @attempt.land(Throw { color, aim })
   keeping.keep(@attempt)
-  if @outcome == :won { save_score() }
+  if @outcome == :won { scoring.save(@level, @game.splashes.size) }
 
   // This balloon may have been in the air while the player lined up another, or was asked about
   // wiping the wall.
@@ -161,12 +158,6 @@ fn land(aim: Aim, color: Color) {
     :won => sound.fanfare()
     :lost => sound.sigh()
   }
-}
-
-fn save_score() {
-  number = @level.number() else return
-  used = @game.splashes.size
-  @saved_scores.change(it => it.record(number, used))
 }
 
 fn fly(aim: Aim, color: Color) {

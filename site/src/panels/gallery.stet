@@ -4,11 +4,12 @@ import ../play
 import ../rules/level { Level, tour }
 import ../rules/quilt
 import ../scene/paths
+import ../scoring
 import ./copy_link { CopyLink }
 import ./stars { Stars }
 
 pub view Gallery(on.close) {
-  live total = tour.sum(level => play.scores.stars(level))
+  live total = tour.sum(level => scoring.scores.stars(level))
 
   <dialog.Dialog class="sheet-of-paper" aria-label="Walls" on.close={on.close()}>
     <header>
@@ -38,7 +39,7 @@ pub view Gallery(on.close) {
 }
 
 view Card(level: Level, on.pick) {
-  live stars = play.scores.stars(level)
+  live stars = scoring.scores.stars(level)
   live is_current = level == play.level
 
   // Picking the wall that's half painted goes back to it, and doesn't wipe it.
