@@ -2,7 +2,7 @@ import ./aiming
 import ./double_press
 import ./keeping
 import ./keys
-import ./linking
+import ./opening
 import ./panels/bad_link { BadLink }
 import ./panels/forecast_line { ForecastLine }
 import ./panels/question { Question }
@@ -19,8 +19,9 @@ import ./scoring
 claim never uses play.replace_game except [play.start, question.choose_wipe]
 
 // The only other way to lose the open game is to come back after the kept wall has changed.
-claim never uses play.show except [play.replace_game, play.reopen]
-claim never uses play.reopen except [catch_up]
+claim never uses play.show except [play.replace_game, play.open]
+claim never uses play.open except [opening.open]
+claim never uses opening.open except [opening.follow_address]
 
 // Aiming is free. Paint, scores and the kept wall change only as a throw lands or a game is
 // replaced, which stops any throw.
@@ -37,26 +38,6 @@ claim never uses aiming.throw except [
   throw_buttons.press_throw,
 ]
 
-// Back and Forward may bring the page back just as it was left. If the kept wall has changed
-// meanwhile, a landing on this page's old game would replace it.
-task catch_up_on_return {
-  loop {
-    await Window.wait_for(["pagehide"])
-    kept_on_leaving = keeping.stored_text()
-    await Window.wait_for(["pageshow"])
-    if keeping.stored_text() != kept_on_leaving { catch_up() }
-  }
-}
-
-fn catch_up() {
-  aiming.cancel()
-  sheets.close()
-  play.reopen()
-
-  // A question may have been open already, with the focus on its other answer.
-  if play.is_asking { Window.focus("keep-painting") }
-}
-
 view Page() {
   <main
     class="game light"
@@ -69,7 +50,7 @@ view Page() {
     <TopBar/>
     <Scene/>
     <ForecastLine/>
-    if linking.is_bad { <BadLink/> }
+    if opening.has_bad_link { <BadLink/> }
     <Tray/>
     if aiming.is_standing { <ThrowButtons/> }
     if play.outcome != :playing { <Verdict/> }

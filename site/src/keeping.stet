@@ -1,7 +1,6 @@
 // The half-painted wall that the browser keeps. It isn't in a `storage.slot`, since a tab's game
 // mustn't follow what other tabs save.
 import json { Json }
-import ./linking
 import ./rules/attempt { Attempt, Throw }
 import ./rules/level { Level }
 
@@ -11,16 +10,17 @@ Kept is Json { is_saved = true }
 
 const storage_key = "wall"
 
-// What this tab found when it opened, or has saved since. A tab that's reloaded on a bare linked
-// wall stays there, and leaves alone whatever another tab has kept meanwhile.
-var own_text = if linking.was_bare() { none } else { stored_text() }
+// What this tab last restored, or has saved since.
+var own_text: Text? = none
 
 // This differs after each landing, whichever page of whichever tab it was on.
 pub fn stored_text() -> Text? { Storage.get(:local, storage_key) }
 
-pub fn read_again() { @own_text = stored_text() }
-
-pub fn restore() -> Attempt? { from_text(try @own_text) }
+// From now on, the kept wall counts as this tab's own.
+pub fn restore() -> Attempt? {
+  @own_text = stored_text()
+  from_text(try @own_text)
+}
 
 // This follows each landing, and replaces whichever wall was kept.
 pub fn keep(attempt: Attempt) {

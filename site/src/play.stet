@@ -1,7 +1,6 @@
 // The game that's being played.
 import ./aiming
 import ./keeping
-import ./linking
 import ./rules/aim { Aim }
 import ./rules/attempt { Attempt, Throw }
 import ./rules/color { Color }
@@ -15,7 +14,9 @@ const flight_milliseconds = 620.0
 // A balloon in the air. `progress` runs from 0 to 1.
 pub data Flight { aim: Aim, color: Color, progress: F64 = 0.0 }
 
-var attempt = opening_attempt()
+// opening.stet fills this in as the page starts, before anything reads it.
+var opened: Attempt? = none
+live attempt = @opened else panic("no game is open yet")
 
 pub live level = @attempt.level
 pub live game = @attempt.game
@@ -25,7 +26,7 @@ pub var flight: Flight? = none
 pub var shows_answer = false
 
 // The level that will start if the player agrees to wipe this wall.
-var asked_for = opening_question()
+pub var asked_for: Level? = none
 pub live is_asking = @asked_for is not none
 
 // The answer isn't given away while the wall can still be won, and no balloon flies after the end.
@@ -33,9 +34,6 @@ tested claim if @shows_answer { @game.outcome() == :lost }
 tested claim if @flight is not none { @game.outcome() == :playing }
 tested claim @game.balloons == @level.balloons and @game.coats.size == @level.patches
 tested claim if @is_asking { @game.is_half_painted() }
-
-// The address never names another wall than this one, except while that link is being asked about.
-tested claim if linking.leads_away_from(@level) { @asked_for == linking.level }
 
 pub live patch_colors = if @shows_answer {
   @game.wall.answer.map(color => some(color))
@@ -48,50 +46,21 @@ pub live clashes = @game.clashes()
 pub live outcome = @game.outcome()
 pub live can_throw = @outcome == :playing and @flight is none
 
-live is_bare_link = linking.level == @level and @game.splashes.is_empty()
-
-task note_bare_link {
-  restart on @is_bare_link
-
-  // A tab's pages share one note, so a page that's brought back has to write its own again.
-  loop {
-    linking.note_bare(@is_bare_link)
-    await Window.wait_for(["pageshow"])
-  }
-}
-
-fn opening_attempt() -> Attempt {
-  keeping.restore()
-    else Attempt(linking.level else scoring.scores.first_unfinished() else any_surprise())
-}
-
-// A link has to ask, since the first landing on its wall would replace the one that's kept.
-fn opening_question() -> Level? {
-  if linking.leads_away_from(@level) { linking.level } else { none }
-}
-
-// Gives up this page's game for the one that its address would open now. It saves nothing.
-pub fn reopen() {
-  claim never uses Storage.set
-
-  keeping.read_again()
-  linking.read_again()
-  scoring.read()
-  show(opening_attempt())
-  @asked_for = opening_question()
+// Gives up any game for this one, without asking. It saves nothing.
+pub fn open(take next: Attempt) {
+  show(next)
   @bucket = :red
 }
 
 // This asks first if the wall is half painted.
 pub fn start(next: Level) {
   aiming.cancel()
-  if @game.is_half_painted() { @asked_for = next } else { replace_game(next) }
+  if @game.is_half_painted() { ask_about(next) } else { replace_game(next) }
 }
 
-pub fn keep_painting() {
-  @asked_for = none
-  if linking.leads_away_from(@level) { linking.drop() }
-}
+pub fn ask_about(next: Level) { @asked_for = next }
+
+pub fn keep_painting() { @asked_for = none }
 
 pub fn wipe() {
   if @asked_for is some(next) { replace_game(next) }
@@ -100,7 +69,6 @@ pub fn wipe() {
 fn replace_game(next: Level) {
   proved require @asked_for is not none or not @game.is_half_painted()
 
-  if linking.leads_away_from(next) or (linking.is_bad and next != @level) { linking.drop() }
   show(Attempt(next))
   keeping.forget_own()
 }
@@ -110,12 +78,12 @@ fn show(take next: Attempt) {
   @asked_for = none
   @flight = none
   @shows_answer = false
-  @attempt = next
+  @opened = next
 }
 
 pub fn start_surprise() { start(any_surprise()) }
 
-fn any_surprise() -> Level { surprise(Random.below(surprise_count)) }
+pub fn any_surprise() -> Level { surprise(Random.below(surprise_count)) }
 
 pub fn toggle_answer() { @shows_answer = not @shows_answer }
 
@@ -130,7 +98,6 @@ pub action throw(aim: Aim) {
   skip if running
 
   if not @can_throw { return }
-  if linking.is_bad { linking.drop() }
 
   // The player may pick the next bucket while this balloon is in the air.
   color = @bucket
@@ -141,7 +108,8 @@ pub action throw(aim: Aim) {
 
 fn land(aim: Aim, color: Color) {
   clashes_before = @clashes.size
-  @attempt.land(Throw { color, aim })
+  edit playing = @opened else panic("no game is open yet")
+  playing.land(Throw { color, aim })
   keeping.keep(@attempt)
   if @outcome == :won { scoring.save(@level, @game.splashes.size) }
 

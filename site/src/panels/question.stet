@@ -1,6 +1,6 @@
 // The dialog that asks before a half-painted wall is wiped.
 import widgets/dialog
-import ../linking
+import ../opening
 import ../play
 
 pub view Question() {
@@ -13,7 +13,7 @@ pub view Question() {
     <hgroup>
       <h2>"Wipe this wall?"</h2>
       <p>"It's half painted, and the paint can't be brought back."</p>
-      if linking.level is some(linked) and linked != play.level {
+      if opening.linked_elsewhere is some(linked) {
         <p>"The link that you opened leads to {linked.title()}."</p>
       }
     </hgroup>
