@@ -12,7 +12,7 @@ import ./panels/top_bar { TopBar }
 import ./panels/tray { Tray }
 import ./panels/verdict { Verdict }
 import ./play
-import ./scene/scene { Scene }
+import ./scene/scene { Scene, undo_stray_press }
 import ./scoring
 
 // No control wipes a half-painted wall except "Wipe it", since `play.start` asks first.
@@ -42,7 +42,7 @@ view Page() {
   <main
     class="game light"
     class.has-standing-aim={aiming.is_standing}
-    on.mount={double_press.listen()}
+    on.mount={double_press.listen(undo_stray_press)}
     on.keydown={keys.handle(event, keys.anywhere)}
     on.pointerdown={aiming.give_way_to_pinch(event)}
     on.mousedown={aiming.hold_focus(event)}

@@ -45,7 +45,7 @@ pub fn handle(event: KeyEvent, commands: [Command<Action>]) {
     :move(step) => aiming.nudge(target_step: step)
     :stretch(step) => aiming.nudge(sweep_step: step)
     :throw => aiming.throw()
-    :cancel => aiming.cancel()
+    :cancel => aiming.drop_aim()
     :help => sheets.open(:help)
   }
 

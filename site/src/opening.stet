@@ -57,7 +57,7 @@ fn level_to_start() -> Level {
 }
 
 fn catch_up() {
-  aiming.cancel()
+  aiming.drop_aim()
   sheets.close()
   open()
 

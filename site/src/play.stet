@@ -54,7 +54,7 @@ pub fn open(take next: Attempt) {
 
 // This asks first if the wall is half painted.
 pub fn start(next: Level) {
-  aiming.cancel()
+  aiming.drop_aim()
   if @game.is_half_painted() { ask_about(next) } else { replace_game(next) }
 }
 
@@ -117,7 +117,7 @@ fn land(aim: Aim, color: Color) {
   // wiping the wall.
   if @outcome != :playing {
     @asked_for = none
-    aiming.cancel()
+    aiming.drop_aim()
   }
 
   sound.splat()

@@ -4,7 +4,7 @@ import ../play
 
 fn advice() -> Str {
   glance = aiming.aim?.glance() else 0.0
-  if aiming.is_called_off { return "Let go here to keep the balloon." }
+  if aiming.is_over_quay { return "Let go here to keep the balloon." }
   if aiming.is_standing {
     return if play.can_throw {
       "Drag on the canal to adjust, then Throw."

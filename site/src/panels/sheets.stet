@@ -8,7 +8,7 @@ pub type Sheet = gallery | help
 var current: Sheet? = none
 
 pub fn open(sheet: Sheet) {
-  aiming.cancel()
+  aiming.drop_aim()
   @current = sheet
 }
 

@@ -4,7 +4,7 @@ import ../play
 
 pub view ThrowButtons() {
   <div id="throw-buttons">
-    <button class="panel" on.click={aiming.cancel()}>"Call it off"</button>
+    <button class="panel" on.click={aiming.drop_aim()}>"Call it off"</button>
     <button
       class="panel throw paint-{play.bucket.name}"
       disabled={not play.can_throw}

@@ -1,5 +1,7 @@
 // The whole picture, from back to front.
+import browser
 import ../aiming
+import ../double_press
 import ../keys
 import ../play
 import ./camera { view_box, view_height, view_width }
@@ -18,11 +20,11 @@ pub view Scene() {
     aria-label="The wall. Aim with the arrow keys, and throw with Space."
     tabindex="0"
     on.keydown={keys.handle(event, keys.on_the_wall)}
-    on.pointerdown={aiming.press(event)}
+    on.pointerdown={aiming.press(event, double_press.has_strayed())}
     on.pointermove={aiming.move(event)}
     on.pointerup={aiming.release(event)}
     on.pointerleave={aiming.leave(event)}
-    on.pointercancel={aiming.interrupt()}
+    on.pointercancel={aiming.lose_pointer()}
     on.contextmenu.prevent={}
   >
     <Town/>
@@ -33,4 +35,8 @@ pub view Scene() {
     <FlyingBalloon/>
     if play.outcome == :won { <Confetti/> }
   </svg>
+}
+
+pub fn undo_stray_press(control: Element) {
+  if control.id == "scene" { aiming.undo_press() }
 }
