@@ -2,17 +2,17 @@
 // Times the forecast on the fullest wall there is: wall 12, with 27 splashes.
 import assert from "node:assert/strict";
 import { withBuiltSite } from "./support/chromium.mjs";
-import { mouse } from "./support/wall.mjs";
+import { moveOverWall, pressWall } from "./support/mouse.mjs";
+import { countOf, summary } from "./support/page.mjs";
+import { firstPage, openPainted } from "./support/visits.mjs";
 
 const frameMs = 1000 / 60;
 
-const throws = Array.from({ length: 27 }, (_, n) => ({
-  color: ["red", "yellow", "green", "blue"][n % 4],
-  aim: {
-    target: { x: 60 + ((n * 173) % 720), y: 40 + ((n * 97) % 400) },
-    sweep: { x: (n % 3) * 90 * Math.cos(n), y: (n % 3) * 90 * Math.sin(n) },
-  },
-}));
+const throws = Array.from({ length: 27 }, (_, n) => [
+  ["Red", "Yellow", "Green", "Blue"][n % 4],
+  [60 + ((n * 173) % 720), 40 + ((n * 97) % 400)],
+  [(n % 3) * 90 * Math.cos(n), (n % 3) * 90 * Math.sin(n)],
+]);
 
 // Notes how long it takes from each move of the pointer until the outline has changed.
 function startTiming() {
@@ -26,17 +26,15 @@ function startTiming() {
 }
 
 await withBuiltSite(async (tab) => {
-  await tab.until(() => document.querySelectorAll(".patch").length === 6);
-  const kept = JSON.stringify({ stamp: 0, seed: 12, throws });
-  await tab.run((text) => localStorage.setItem("wall", text), kept);
-  await tab.send("Page.reload");
-  await tab.until(() => document.querySelectorAll(".dry .splash").length === 27);
+  await openPainted(tab, await firstPage(tab), throws, 12);
+  assert.equal(await summary(tab), "Wall 12, 27 used");
+  assert.equal(await countOf(tab, ".dry .splash"), 27);
 
   // A long, slanting streak has the most spots within its reach.
-  await mouse(tab, "mousePressed", [250, 80]);
+  await pressWall(tab, [250, 80]);
   await tab.until(() => document.querySelector("#forecast") !== null);
   await tab.run(startTiming);
-  for (let step = 0; step < 100; step++) await mouse(tab, "mouseMoved", [400 + 2 * step, 300]);
+  for (let step = 0; step < 100; step++) await moveOverWall(tab, [400 + 2 * step, 300]);
 
   // The quicker moves are the ones that nothing else on the machine got in the way of.
   const delays = (await tab.run(() => window.delays)).sort((a, b) => a - b);

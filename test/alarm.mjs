@@ -2,7 +2,8 @@
 // Reads the color of the words that warn the player, which a page test can't.
 import assert from "node:assert/strict";
 import { withBuiltSite } from "./support/chromium.mjs";
-import { firstPage, textOf, visit } from "./support/page.mjs";
+import { textOf } from "./support/page.mjs";
+import { firstPage, visit } from "./support/visits.mjs";
 import { lob } from "./support/wall.mjs";
 
 const ink = "rgb(51, 38, 46)";

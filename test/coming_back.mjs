@@ -3,10 +3,10 @@
 import assert from "node:assert/strict";
 import { setTimeout as sleep } from "node:timers/promises";
 import { withBuiltSite } from "./support/chromium.mjs";
-import {
-  blockStorage, click, firstPage, reload, starsOn, summary, textOf, travel, visit,
-} from "./support/page.mjs";
-import { lob, lobAll, mouse, winningLobs } from "./support/wall.mjs";
+import { clickButton, clickWall } from "./support/mouse.mjs";
+import { countOf, summary, textOf } from "./support/page.mjs";
+import { blockStorage, firstPage, reload, travel, visit } from "./support/visits.mjs";
+import { lob, lobAll, winningLobs } from "./support/wall.mjs";
 
 async function revive(tab, step) {
   assert.ok(await travel(tab, step), "the browser didn't keep the page alive");
@@ -18,7 +18,7 @@ await withBuiltSite(async (tab) => {
   const home = await firstPage(tab);
   await lobAll(tab, winningLobs.slice(0, 1));
   await visit(tab, `${home}?wall=7`);
-  await click(tab, "Keep painting");
+  await clickButton(tab, "Keep painting");
   await lobAll(tab, winningLobs.slice(1, 4));
   assert.equal(await revive(tab, -1), "Wall 1, 4 used");
   await lob(tab, "Red", [740, 80]);
@@ -37,7 +37,7 @@ for (const [answer, after] of [
     await visit(tab, home);
     await lobAll(tab, winningLobs.slice(0, 2));
     assert.equal(await revive(tab, -1), "Wall 1, 2 used, asks about Wall 7");
-    await click(tab, answer);
+    await clickButton(tab, answer);
     assert.equal(await summary(tab), after);
     await reload(tab);
     assert.equal(await summary(tab), after);
@@ -51,8 +51,8 @@ await withBuiltSite(async (tab) => {
   await visit(tab, `${home}?wall=1`);
   await lobAll(tab, winningLobs.slice(1));
   assert.equal(await revive(tab, -1), "Wall 2, 0 used");
-  await click(tab, "Choose a wall");
-  assert.equal(await starsOn(tab, "wall-1"), 2);
+  await clickButton(tab, "Choose a wall");
+  assert.equal(await countOf(tab, "#wall-1 .earned"), 2);
 });
 
 await withBuiltSite(async (tab) => {
@@ -61,20 +61,20 @@ await withBuiltSite(async (tab) => {
   await visit(tab, `${home}?wall=1`);
   await lobAll(tab, winningLobs);
   assert.equal(await revive(tab, -1), "Wall 1, 0 used");
-  await click(tab, "Choose a wall");
+  await clickButton(tab, "Choose a wall");
   assert.equal(await textOf(tab, "dialog hgroup p"), "2 of 36 stars");
-  await click(tab, "Close");
+  await clickButton(tab, "Close");
   await lobAll(tab, [winningLobs[0], winningLobs[0], ...winningLobs]);
   assert.equal(await summary(tab), "Wall 1, 8 used, What a wall!");
-  assert.equal(await tab.run(() => document.querySelectorAll(".verdict .earned").length), 1);
-  await click(tab, "Choose a wall");
+  assert.equal(await countOf(tab, ".verdict .earned"), 1);
+  await clickButton(tab, "Choose a wall");
   assert.equal(await textOf(tab, "dialog hgroup p"), "2 of 36 stars");
 });
 
 await withBuiltSite(async (tab) => {
   console.log("A balloon that was left in the air doesn't land on newer paint.");
   const home = await firstPage(tab);
-  for (const type of ["mousePressed", "mouseReleased"]) await mouse(tab, type, [740, 80]);
+  await clickWall(tab, [740, 80]);
   await visit(tab, `${home}?wall=1`);
   await lobAll(tab, winningLobs.slice(0, 2));
   const painted = await summary(tab);
@@ -93,7 +93,7 @@ await withBuiltSite(async (tab) => {
 
   // This later page has the same link, and leaves it bare.
   await visit(tab, `${home}?wall=7`);
-  await click(tab, "Wipe it");
+  await clickButton(tab, "Wipe it");
   assert.equal(await revive(tab, -1), "Wall 1, 0 used");
   await lobAll(tab, winningLobs.slice(0, 2));
   assert.equal(await revive(tab, -1), "Wall 1, 2 used, asks about Wall 7");

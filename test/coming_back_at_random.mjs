@@ -4,7 +4,9 @@
 import assert from "node:assert/strict";
 import { withBuiltSite } from "./support/chromium.mjs";
 import { drawFrom } from "./support/draw.mjs";
-import { click, firstPage, reload, summary, travel, visit } from "./support/page.mjs";
+import { clickButton } from "./support/mouse.mjs";
+import { pickedBucket, summary } from "./support/page.mjs";
+import { firstPage, reload, travel, visit } from "./support/visits.mjs";
 import { lob } from "./support/wall.mjs";
 
 const stepCount = 150;
@@ -24,8 +26,7 @@ function openedAfresh(query, paint) {
 async function wander(tab, draw) {
   const home = await firstPage(tab);
   const history = () => tab.send("Page.getNavigationHistory");
-  const bucket = () => tab.run(() => document.querySelector("[aria-pressed=true]").ariaLabel);
-  const shown = async () => `${await summary(tab)}, ${await bucket()}`;
+  const shown = async () => `${await summary(tab)}, ${await pickedBucket(tab)}`;
   const taken = [];
   const revivals = { changed: 0, unchanged: 0 };
 
@@ -59,7 +60,7 @@ async function wander(tab, draw) {
       paint = now.includes("Out of balloons") ? null : { wall, used: (paint?.used ?? 0) + 1 };
     },
     async "Wipe it"() {
-      await click(tab, "Wipe it");
+      await clickButton(tab, "Wipe it");
       paint = null;
     },
   };
@@ -78,7 +79,7 @@ async function wander(tab, draw) {
     if (entries[currentIndex + 1]) choices.push("Forward", "Forward");
     const step = draw.oneOf(choices);
     taken.push(step);
-    await (steps[step]?.() ?? click(tab, step));
+    await (steps[step]?.() ?? clickButton(tab, step));
   }
 
   console.log("Pages that came back alive, by their kept wall:", revivals);

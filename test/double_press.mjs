@@ -3,16 +3,19 @@
 import assert from "node:assert/strict";
 import { setTimeout as sleep } from "node:timers/promises";
 import { withBuiltSite } from "./support/chromium.mjs";
-import { onButton, onWall, tap, usePhone } from "./support/fingers.mjs";
-import { click, clickAt, firstPage, middleOf, summary, visit } from "./support/page.mjs";
-import { lob } from "./support/wall.mjs";
+import { onButton, tapButton, tapPixel, tapWall, usePhone } from "./support/fingers.mjs";
+import { pressKey } from "./support/keys.mjs";
+import { clickButton, clickPixel } from "./support/mouse.mjs";
+import { middleOf, pickedBucket, summary } from "./support/page.mjs";
+import { firstPage, visit } from "./support/visits.mjs";
+import { landing, lob } from "./support/wall.mjs";
 
 // Waits long enough for any balloon to land, and for the next press to be a fresh one.
 async function slowDoubleClick(tab, first, second = first) {
   const place = await middleOf(tab, first);
-  await clickAt(tab, place);
+  await clickPixel(tab, place);
   await sleep(600);
-  await clickAt(tab, second === first ? place : await middleOf(tab, second), 2);
+  await clickPixel(tab, second === first ? place : await middleOf(tab, second), 2);
   await sleep(1000);
   return place;
 }
@@ -26,17 +29,17 @@ async function tryClicks(tab) {
   console.log("Nor does it throw at the wall behind either answer, or behind a card.");
   await slowDoubleClick(tab, "Keep painting");
   assert.equal(await summary(tab), "Wall 1, 1 used");
-  await click(tab, "Start over");
+  await clickButton(tab, "Start over");
   await slowDoubleClick(tab, "Wipe it");
   assert.equal(await summary(tab), "Wall 1, 0 used");
-  await click(tab, "Choose a wall");
+  await clickButton(tab, "Choose a wall");
   const place = await slowDoubleClick(tab, "wall-6");
   assert.equal(await summary(tab), "Wall 6, 0 used");
 
   console.log("A fresh click there throws, and so does each of two slow ones on the wall itself.");
   for (const count of [1, 2]) {
-    await clickAt(tab, place, count);
-    await tab.until(() => document.querySelector("#flying") === null);
+    await clickPixel(tab, place, count);
+    await landing(tab);
     assert.equal(await summary(tab), `Wall 6, ${count} used`);
   }
 }
@@ -47,22 +50,18 @@ async function tryOtherPairs(tab, home) {
   await slowDoubleClick(tab, "Choose a wall");
   assert.equal(await summary(tab), "Wall 6, 2 used, Walls open");
   const outside = await middleOf(tab, "Start over");
-  await clickAt(tab, outside);
+  await clickPixel(tab, outside);
   await sleep(600);
-  await clickAt(tab, outside, 2);
+  await clickPixel(tab, outside, 2);
   assert.equal(await summary(tab), "Wall 6, 2 used");
 
   console.log("A quick change of buckets counts, and so do keys straight after a double click.");
-  await click(tab, "Yellow");
-  await clickAt(tab, await middleOf(tab, "Green"), 2);
-  const picked = await tab.run(() => document.querySelector("[aria-pressed=true]").ariaLabel);
-  assert.equal(picked, "Green");
-  for (const count of [1, 2, 3]) await clickAt(tab, outside, count);
+  await clickButton(tab, "Yellow");
+  await clickPixel(tab, await middleOf(tab, "Green"), 2);
+  assert.equal(await pickedBucket(tab), "Green");
+  for (const count of [1, 2, 3]) await clickPixel(tab, outside, count);
   assert.equal(await summary(tab), "Wall 6, 2 used, asks about wiping");
-  for (const type of ["keyDown", "keyUp"]) {
-    await tab.send("Input.dispatchKeyEvent", { type, key: "Enter", text: "\r" });
-  }
-
+  await pressKey(tab, "Enter");
   assert.equal(await summary(tab), "Wall 6, 2 used");
 }
 
@@ -70,11 +69,11 @@ async function tryOtherPairs(tab, home) {
 async function trySlowTap(tab, home) {
   console.log("A slow second tap on the wall behind a card lines up no aim.");
   await visit(tab, home);
-  await tap(tab, await onButton(tab, "Choose a wall"));
+  await tapButton(tab, "Choose a wall");
   await sleep(1000);
-  await tap(tab, await onButton(tab, "wall-6"));
+  await tapButton(tab, "wall-6");
   await sleep(1000);
-  await tap(tab, await onWall(tab, [420, 240]));
+  await tapWall(tab, [420, 240]);
   assert.equal(await summary(tab), "Wall 6, 0 used, an aim stands");
   await tab.run(() => {
     const counted = new MouseEvent("mousedown", { detail: 2, bubbles: true });
@@ -89,15 +88,15 @@ async function tryTaps(tab, home, query, wall) {
   const place = await onButton(tab, "Choose a wall");
 
   // The dialog is slow to draw, and the quarter of a second only begins once it has been.
-  await tap(tab, place);
+  await tapPixel(tab, place);
   const drawnAt = Date.now() / 1000;
   await sleep(250);
-  await tap(tab, place, drawnAt + 0.25);
+  await tapPixel(tab, place, drawnAt + 0.25);
   await sleep(1000);
   assert.equal(await summary(tab), `${wall}, 0 used, Walls open`);
   assert.equal(await tab.run(() => location.search), query);
 
-  await tap(tab, await onButton(tab, "Surprise me"));
+  await tapButton(tab, "Surprise me");
   assert.match(await summary(tab), /^Surprise Wall \d+, 0 used$/);
   assert.equal(await tab.run(() => location.search), "");
 }

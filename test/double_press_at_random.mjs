@@ -4,11 +4,13 @@
 import assert from "node:assert/strict";
 import { setTimeout as sleep } from "node:timers/promises";
 import { withBuiltSite } from "./support/chromium.mjs";
+import { refuseCopying } from "./support/copying.mjs";
 import { drawFrom } from "./support/draw.mjs";
-import { onWall, tap, usePhone } from "./support/fingers.mjs";
-import {
-  blockStorage, choose, clickAt, firstPage, openPainted, summary, visit,
-} from "./support/page.mjs";
+import { tapPixel, tapWall, usePhone } from "./support/fingers.mjs";
+import { activateButton } from "./support/keys.mjs";
+import { clickPixel } from "./support/mouse.mjs";
+import { pickedBucket, summary } from "./support/page.mjs";
+import { blockStorage, firstPage, openPainted, visit } from "./support/visits.mjs";
 import { lob, winningLobs } from "./support/wall.mjs";
 
 const seed = Number(process.env.SEED ?? 1);
@@ -19,12 +21,12 @@ const now = () => Date.now() / 1000;
 // the device's count tells.
 const devices = {
   mouse: {
-    pressFirst: (tab, place) => clickAt(tab, place),
-    pressSecond: (tab, place) => sleep(700).then(() => clickAt(tab, place, 2)),
+    pressFirst: (tab, place) => clickPixel(tab, place),
+    pressSecond: (tab, place) => sleep(700).then(() => clickPixel(tab, place, 2)),
   },
   finger: {
-    pressFirst: tap,
-    pressSecond: (tab, place, first) => tap(tab, place, first + 0.25),
+    pressFirst: tapPixel,
+    pressSecond: (tab, place, first) => tapPixel(tab, place, first + 0.25),
   },
 };
 
@@ -39,11 +41,10 @@ function screensOf(tab, home) {
     await visit(tab, `${home}?surprise=48213`, prepare);
   };
 
-  const refuseCopying = () => (navigator.clipboard.writeText = () => Promise.reject(new Error()));
-  const pressing = (label) => () => choose(tab, label);
+  const pressing = (label) => () => activateButton(tab, label);
 
   // This tap is dated early, so that the next one isn't counted as its second half.
-  const lineUp = async () => tap(tab, await onWall(tab, [420, 40]), now() - 3);
+  const lineUp = () => tapWall(tab, [420, 40], now() - 3);
   const lastLob = () => lob(tab, ...winningLobs[5]);
   const oneLob = painted(winningLobs.slice(0, 1));
   return [
@@ -67,14 +68,13 @@ async function state(tab) {
   const game = (await summary(tab)).replace(/(\d+) used, a balloon flies/, landed);
   const rest = await tab.run(() => [
     location.search,
-    document.querySelector("[aria-pressed=true]").ariaLabel,
     document.querySelector("[aria-label^='Turn sound']").ariaLabel,
     document.querySelector(".verdict button")?.textContent,
     document.querySelector("dialog :focus")?.textContent,
     document.querySelector("#copy-status")?.textContent === "",
   ]);
 
-  return [game, ...rest];
+  return [game, await pickedBucket(tab), ...rest];
 }
 
 async function pressTwice(tab, device, draw, selector, index, size) {

@@ -2,6 +2,7 @@
 // Looks at the pixels of each bucket's dry paint, on a patch of each color.
 import assert from "node:assert/strict";
 import { withBuiltSite } from "./support/chromium.mjs";
+import { firstPage } from "./support/visits.mjs";
 import { distance, lob, pixelsAt } from "./support/wall.mjs";
 
 const buckets = ["Red", "Yellow", "Green", "Blue"];
@@ -18,7 +19,7 @@ async function colorNear(tab, [x, y]) {
 }
 
 await withBuiltSite(async (tab) => {
-  await tab.until(() => document.querySelectorAll(".patch").length === 6);
+  await firstPage(tab);
 
   // These lie along the top of the first patch, and each covers less of it than a whole lob does.
   for (const [i, bucket] of buckets.entries()) await lob(tab, bucket, [20 + 85 * i, 2]);

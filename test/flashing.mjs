@@ -4,7 +4,10 @@
 //                                          1 3 5
 import assert from "node:assert/strict";
 import { withBuiltSite } from "./support/chromium.mjs";
-import { distance, lob, mouse, pick, pixelsAt } from "./support/wall.mjs";
+import { activateButton } from "./support/keys.mjs";
+import { moveOverWall } from "./support/mouse.mjs";
+import { firstPage } from "./support/visits.mjs";
+import { distance, lob, pixelsAt } from "./support/wall.mjs";
 
 const borders = ["0-1", "0-2", "0-3", "1-3", "2-3", "2-4", "3-4", "3-5", "4-5"];
 
@@ -107,7 +110,7 @@ function setMotion(tab, value) {
 }
 
 await withBuiltSite(async (tab) => {
-  await tab.until(() => document.querySelectorAll(".patch").length === 6);
+  await firstPage(tab);
   await setMotion(tab, "no-preference");
 
   console.log("A clashing border flashes from end to end, and no other does.");
@@ -132,8 +135,8 @@ await withBuiltSite(async (tab) => {
   await expectBorders(tab, { "4-5": "flashing" });
 
   console.log("The forecast's marks show and keep still, and a clash that would be mended flashes.");
-  await pick(tab, "Yellow");
-  await mouse(tab, "mouseMoved", [730, 360]);
+  await activateButton(tab, "Yellow");
+  await moveOverWall(tab, [730, 360]);
   await tab.until(() => document.querySelectorAll("#will-mend-4-5, #will-clash-3-5").length === 2);
   assert.equal(await lookAt(tab, await placesOn(tab, ".clash .backing")), "flashing");
   assert.equal(await lookAt(tab, await placesOn(tab, ".will-clash .stroke")), "plain");

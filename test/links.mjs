@@ -2,39 +2,30 @@
 // Tries links in browsers that a page test can't stand in for.
 import assert from "node:assert/strict";
 import { withBuiltSite } from "./support/chromium.mjs";
-import { catchCopy, click, firstPage, reload, summary, visit } from "./support/page.mjs";
-import { lob, lobAll, mouse, winningLobs } from "./support/wall.mjs";
+import { copiedLink, refuseCopying, tryToCopyLink } from "./support/copying.mjs";
+import { pressKey } from "./support/keys.mjs";
+import { clickButton, clickWall } from "./support/mouse.mjs";
+import { countOf, summary } from "./support/page.mjs";
+import { blockStorage, firstPage, reload, visit } from "./support/visits.mjs";
+import { landing, lob, lobAll, winningLobs } from "./support/wall.mjs";
 
-// Returns what the page says of it.
-async function copyLink(tab) {
-  await click(tab, "Choose a wall");
-  await tab.until(() => document.querySelector("#copy-status") !== null);
-  await click(tab, "Copy link to this wall");
-  await tab.until(() => document.querySelector("#copy-status").textContent !== "");
-  return tab.run(() => document.querySelector("#copy-status").textContent);
+// With no clipboard, the page tries the older command.
+function removeClipboard() {
+  delete Navigator.prototype.clipboard;
+  document.execCommand = () => false;
 }
 
 async function tryCopying(tab, home) {
   console.log("The link that's copied is the page's own address, path and all.");
-  await visit(tab, `${home}index.html?from=chat&surprise=48213#top`, catchCopy);
-  assert.equal(await copyLink(tab), "Link copied");
-  assert.equal(await tab.run(() => window.copied), `${home}index.html?surprise=48213`);
+  await visit(tab, `${home}index.html?from=chat&surprise=48213#top`);
+  assert.equal(await copiedLink(tab), `${home}index.html?surprise=48213`);
 
   console.log("A phone that refuses to copy shows the whole link, selected.");
   const phone = { width: 360, height: 640, deviceScaleFactor: 1, mobile: true };
   await tab.send("Emulation.setDeviceMetricsOverride", phone);
-  const refusals = [
-    () => (navigator.clipboard.writeText = () => Promise.reject(new Error("not allowed"))),
-    // With no clipboard, the page tries the older command.
-    () => {
-      delete Navigator.prototype.clipboard;
-      document.execCommand = () => false;
-    },
-  ];
-
-  for (const refuse of refusals) {
+  for (const refuse of [refuseCopying, removeClipboard]) {
     await visit(tab, home, refuse);
-    assert.equal(await copyLink(tab), "Copy this link:");
+    assert.equal(await tryToCopyLink(tab), "Copy this link:");
     const shown = await tab.run(() => {
       const field = document.activeElement;
       const { left, top, right, bottom } = field.getBoundingClientRect();
@@ -60,27 +51,20 @@ async function playOneLob(tab) {
   );
 }
 
+// Browsers may round these differently, so a wall mustn't depend on them at all.
+function spoilInexactMath() {
+  const inexact = /^(a?(sin|cos|tan)|exp|log|pow|cbrt|hypot)/;
+  for (const name of Object.getOwnPropertyNames(Math)) {
+    if (inexact.test(name)) Math[name] = () => NaN;
+  }
+}
+
 async function tryOtherBrowser(tab, home) {
   console.log("A link plays the same with storage blocked, and with other sines and powers.");
   await visit(tab, `${home}?surprise=48213`);
   const usual = await playOneLob(tab);
   assert.equal(usual.length, 21);
-  await visit(tab, `${home}?surprise=48213`, () => {
-    // Browsers may round these differently, so a wall mustn't depend on them at all.
-    const inexact = /^(a?(sin|cos|tan)|exp|log|pow|cbrt|hypot)/;
-    for (const name of Object.getOwnPropertyNames(Math)) {
-      if (inexact.test(name)) Math[name] = () => NaN;
-    }
-
-    const block = () => {
-      throw new DOMException("blocked", "SecurityError");
-    };
-
-    for (const name of ["localStorage", "sessionStorage"]) {
-      Object.defineProperty(window, name, { get: block });
-    }
-  });
-
+  await visit(tab, `${home}?surprise=48213`, spoilInexactMath, blockStorage);
   assert.deepEqual(await playOneLob(tab), usual);
 }
 
@@ -89,13 +73,10 @@ async function tryFirstEscape(tab, home) {
   console.log("Esc, as the first key on the page, turns a link down and keeps the paint.");
   await visit(tab, `${home}?wall=7`);
   await tab.until(() => document.querySelector(".question")?.open);
-  for (const type of ["keyDown", "keyUp"]) {
-    await tab.send("Input.dispatchKeyEvent", { type, key: "Escape", windowsVirtualKeyCode: 27 });
-  }
-
+  await pressKey(tab, "Escape");
   await tab.until(() => document.querySelector(".question") === null);
   assert.equal(await tab.run(() => location.href), home);
-  assert.equal(await tab.run(() => document.querySelectorAll(".dry .splash").length), 1);
+  assert.equal(await countOf(tab, ".dry .splash"), 1);
 }
 
 async function tryPassword(tab, home) {
@@ -103,20 +84,18 @@ async function tryPassword(tab, home) {
   const guarded = home.replace("//", "//me:pw@");
   await visit(tab, `${guarded}?wall=1`);
   await lobAll(tab, winningLobs);
-  await click(tab, "Next wall");
+  await clickButton(tab, "Next wall");
   assert.equal(await summary(tab), "Wall 2, 0 used");
   await reload(tab);
   assert.equal(await summary(tab), "Wall 2, 0 used");
-  await tab.run(catchCopy);
-  assert.equal(await copyLink(tab), "Link copied");
-  assert.equal(await tab.run(() => window.copied), `${home}?wall=2`);
+  assert.equal(await copiedLink(tab), `${home}?wall=2`);
 
   console.log("A bad link there doesn't stop a throw.");
   await tab.run(() => localStorage.clear());
   await visit(tab, `${guarded}?wall=13`);
   assert.equal(await summary(tab), "Wall 1, 0 used, a bad link");
-  for (const type of ["mousePressed", "mouseReleased"]) await mouse(tab, type, [150, 120]);
-  await tab.until(() => document.querySelector("#flying") === null);
+  await clickWall(tab, [150, 120]);
+  await landing(tab);
   assert.equal(await summary(tab), "Wall 1, 1 used");
 }
 

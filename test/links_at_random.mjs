@@ -3,9 +3,13 @@
 // link may go from the address, and a copied link has just the host, the path and the wall.
 import assert from "node:assert/strict";
 import { withBuiltSite } from "./support/chromium.mjs";
+import { copiedLink } from "./support/copying.mjs";
 import { drawFrom } from "./support/draw.mjs";
-import { catchCopy, choose, firstPage, openPainted, summary, visit } from "./support/page.mjs";
-import { mouse, winningLobs } from "./support/wall.mjs";
+import { activateButton } from "./support/keys.mjs";
+import { clickWall } from "./support/mouse.mjs";
+import { summary } from "./support/page.mjs";
+import { firstPage, openPainted, visit } from "./support/visits.mjs";
+import { landing, winningLobs } from "./support/wall.mjs";
 
 const draw = drawFrom(Number(process.env.SEED ?? 1));
 const signIns = ["", "me@", ":pw@", "me:pw@", "m%40e:p%3Fw%23@"];
@@ -15,22 +19,17 @@ const endings = ["", "&from=chat", "#top", "#?wall=2"];
 // Each has the link, the paint that's kept, what's then shown, and the steps.
 const waysOut = [
   ["wall=7", [], "Wall 5, 0 used", async (tab) => {
-    await choose(tab, "Choose a wall");
-    await choose(tab, "wall-5");
+    await activateButton(tab, "Choose a wall");
+    await activateButton(tab, "wall-5");
   }],
-  ["surprise=7", winningLobs.slice(0, 1), "Wall 1, 1 used", (tab) => choose(tab, "Keep painting")],
+  ["surprise=7", winningLobs.slice(0, 1), "Wall 1, 1 used", async (tab) => {
+    await activateButton(tab, "Keep painting");
+  }],
   ["wall=13", [], "Wall 1, 1 used", async (tab) => {
-    for (const type of ["mousePressed", "mouseReleased"]) await mouse(tab, type, [150, 120]);
-    await tab.until(() => document.querySelector("#flying") === null);
+    await clickWall(tab, [150, 120]);
+    await landing(tab);
   }],
 ];
-
-async function copiedLink(tab) {
-  await tab.run(catchCopy);
-  await choose(tab, "Choose a wall");
-  await choose(tab, "Copy link to this wall");
-  return tab.run(() => window.copied);
-}
 
 await withBuiltSite(async (tab) => {
   const home = await firstPage(tab);

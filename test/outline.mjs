@@ -2,7 +2,10 @@
 // Looks at the outline's pixels, since a shape can be on the page and still not show.
 import assert from "node:assert/strict";
 import { withBuiltSite } from "./support/chromium.mjs";
-import { distance, lob, mouse, pick, pixelsAt } from "./support/wall.mjs";
+import { activateButton } from "./support/keys.mjs";
+import { letGoOverWall, moveOverWall, pressWall } from "./support/mouse.mjs";
+import { firstPage } from "./support/visits.mjs";
+import { distance, lob, pixelsAt } from "./support/wall.mjs";
 
 // A place on each part of the outline, and how far the part reaches to either side of it.
 function findParts() {
@@ -22,9 +25,9 @@ function findParts() {
 
 // Aims a streak and calls it off. Each part has to have plainly changed a pixel across its width.
 async function expectStreakShows(tab, bucket, from, to) {
-  await pick(tab, bucket);
-  await mouse(tab, "mousePressed", from);
-  await mouse(tab, "mouseMoved", to);
+  await activateButton(tab, bucket);
+  await pressWall(tab, from);
+  await moveOverWall(tab, to);
   await tab.until(() => document.querySelector(".sight .drip") !== null);
   const parts = await tab.run(findParts);
   assert.equal(new Set(parts.map((it) => it.name)).size, 3);
@@ -32,7 +35,8 @@ async function expectStreakShows(tab, bucket, from, to) {
   const places = parts.flatMap(({ x, y, radius }) => steps.map((it) => [x + it * (radius + 1), y]));
   const aimed = await pixelsAt(tab, places);
 
-  for (const type of ["mouseMoved", "mouseReleased"]) await mouse(tab, type, [0, 660]);
+  await moveOverWall(tab, [0, 660]);
+  await letGoOverWall(tab, [0, 660]);
   await tab.until(() => document.querySelector(".sight") === null);
   const changes = (await pixelsAt(tab, places)).map((pixel, i) => distance(pixel, aimed[i]));
   const unseen = parts.filter((_, i) =>
@@ -43,7 +47,7 @@ async function expectStreakShows(tab, bucket, from, to) {
 }
 
 await withBuiltSite(async (tab) => {
-  await tab.until(() => document.querySelectorAll(".patch").length === 6);
+  await firstPage(tab);
 
   console.log("A red streak's drips show over a red patch.");
   await lob(tab, "Red", [150, 120]);

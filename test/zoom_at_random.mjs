@@ -5,14 +5,15 @@ import assert from "node:assert/strict";
 import { withBuiltSite } from "./support/chromium.mjs";
 import { drawFrom } from "./support/draw.mjs";
 import {
-  apart, gesture, glide, lift, onButton, onWall, tap, touch, usePhone, zoomOf,
+  apart, gesture, glide, lift, onWall, tapButton, tapWall, touch, usePhone, zoomOf,
 } from "./support/fingers.mjs";
-import { firstPage, openPainted, summary } from "./support/page.mjs";
+import { summary } from "./support/page.mjs";
+import { firstPage, openPainted } from "./support/visits.mjs";
 import { distance, lob, winningLobs } from "./support/wall.mjs";
 
 const draw = drawFrom(Number(process.env.SEED ?? 1));
-const press = (label) => async (tab) => tap(tab, await onButton(tab, label));
-const lineUp = async (tab) => tap(tab, await onWall(tab, [450, 350]));
+const press = (label) => (tab) => tapButton(tab, label);
+const lineUp = (tab) => tapWall(tab, [450, 350]);
 
 // Each has what `summary` says of it, and how many rounds of pinches it gets.
 const screens = [
@@ -63,14 +64,14 @@ async function zoomInAndOut(tab, size) {
 
 async function aimWhileZoomed(tab, size) {
   const place = [draw.between(100, 740), draw.between(100, 380)];
-  await tap(tab, await onWall(tab, place));
+  await tapWall(tab, place);
   const expected = await outlinePlace(tab);
-  await press("Call it off")(tab);
+  await tapButton(tab, "Call it off");
   const { x, y } = await onWall(tab, place);
   const middle = { x: Math.min(Math.max(x, 145), size[0] - 145), y };
   await gesture(tab, apart(middle, 130), apart(middle, 280));
   assert.ok((await zoomOf(tab)) > 1.5);
-  await tap(tab, await onWall(tab, place));
+  await tapWall(tab, place);
   assert.ok(distance(await outlinePlace(tab), expected) < 2, `a tap at ${place} aimed elsewhere`);
   await gesture(tab, apart(middle, 280), apart(middle, 40));
   assert.equal(await zoomOf(tab), 1);

@@ -1,7 +1,6 @@
 // Fingers on a phone. A place is in the screen's own pixels, however the page is zoomed.
 import { setTimeout as sleep } from "node:timers/promises";
-import { drawn, middleOf } from "./page.mjs";
-import { toScreen } from "./wall.mjs";
+import { drawn, middleOf, toPixels } from "./page.mjs";
 
 export async function usePhone(tab, width, height) {
   const phone = { width, height, deviceScaleFactor: 1, mobile: true };
@@ -18,7 +17,7 @@ function underZoom(tab, place) {
   }, place);
 }
 
-export const onWall = async (tab, place) => underZoom(tab, (await toScreen(tab, [place]))[0]);
+export const onWall = async (tab, place) => underZoom(tab, (await toPixels(tab, [place]))[0]);
 export const onButton = async (tab, label) => underZoom(tab, await middleOf(tab, label));
 
 // `places` has every finger that's down. Chromium multiplies them by the zoom.
@@ -30,10 +29,15 @@ export async function touch(tab, type, places, timestamp) {
 }
 
 // `timestamp` is when the device says that it happened, so a slow machine's tap is as quick as any.
-export async function tap(tab, place, timestamp = Date.now() / 1000) {
+export async function tapPixel(tab, place, timestamp = Date.now() / 1000) {
   await touch(tab, "touchStart", [place], timestamp);
   await touch(tab, "touchEnd", [], timestamp + 0.02);
 }
+
+export const tapButton = async (tab, label) => tapPixel(tab, await onButton(tab, label));
+
+export const tapWall = async (tab, place, timestamp) =>
+  tapPixel(tab, await onWall(tab, place), timestamp);
 
 // Moves the fingers that are down, in a straight line.
 export async function glide(tab, from, to, steps = 8) {

@@ -1,32 +1,36 @@
-// What the scripts do to the wall, and see on it.
-export const distance = (a, b) => Math.hypot(...a.map((part, i) => part - b[i]));
+// Painting the wall, and looking at its pixels.
+import { activateButton } from "./keys.mjs";
+import { clickWall, moveAway } from "./mouse.mjs";
+import { countOf, toPixels } from "./page.mjs";
 
-export function toScreen(tab, places) {
-  return tab.run((places) => {
-    const matrix = document.querySelector("#scene").getScreenCTM();
-    return places.map(([x, y]) => new DOMPoint(x, y).matrixTransform(matrix).toJSON());
-  }, places);
-}
+// These six win the first wall, with two stars.
+export const winningLobs = [
+  ["Red", [150, 120]],
+  ["Blue", [150, 420]],
+  ["Blue", [450, 80]],
+  ["Yellow", [450, 350]],
+  ["Red", [740, 80]],
+  ["Green", [730, 400]],
+];
 
-export async function mouse(tab, type, place, pointerType = "mouse") {
-  const [{ x, y }] = await toScreen(tab, [place]);
-  const event = { type, x, y, button: "left", clickCount: 1, pointerType };
-  await tab.send("Input.dispatchMouseEvent", event);
-}
-
-export function pick(tab, bucket) {
-  return tab.run((name) => document.querySelector(`button[aria-label=${name}]`).click(), bucket);
-}
+// Waits until no balloon is in the air.
+export const landing = (tab) => tab.until(() => document.querySelector("#flying") === null);
 
 export async function lob(tab, bucket, place) {
-  const landed = await tab.run(() => document.querySelectorAll(".dry .splash").length);
-  await pick(tab, bucket);
-  for (const type of ["mousePressed", "mouseReleased"]) await mouse(tab, type, place);
+  const landed = await countOf(tab, ".dry .splash");
+  await activateButton(tab, bucket);
+  await clickWall(tab, place);
 
   // The pointer leaves the wall, so that the aim's outline hides nothing.
-  await tab.send("Input.dispatchMouseEvent", { type: "mouseMoved", x: 1, y: 1 });
+  await moveAway(tab);
   await tab.until((count) => document.querySelectorAll(".dry .splash").length > count, landed);
 }
+
+export async function lobAll(tab, lobs) {
+  for (const [bucket, place] of lobs) await lob(tab, bucket, place);
+}
+
+export const distance = (a, b) => Math.hypot(...a.map((part, i) => part - b[i]));
 
 // The pixels at these places of the wall, once every animation that ends has ended. The others are
 // wound to `moment` by hand, so a slow machine sees the same as a fast one.
@@ -48,19 +52,5 @@ export async function pixelsAt(tab, places, moment = 0) {
     return points.map(({ x, y }) => [...pen.getImageData(x, y, 1, 1).data.slice(0, 3)]);
   };
 
-  return tab.run(readPixels, data, await toScreen(tab, places));
-}
-
-// These six win the first wall, with two stars.
-export const winningLobs = [
-  ["Red", [150, 120]],
-  ["Blue", [150, 420]],
-  ["Blue", [450, 80]],
-  ["Yellow", [450, 350]],
-  ["Red", [740, 80]],
-  ["Green", [730, 400]],
-];
-
-export async function lobAll(tab, lobs) {
-  for (const [bucket, place] of lobs) await lob(tab, bucket, place);
+  return tab.run(readPixels, data, await toPixels(tab, places));
 }
