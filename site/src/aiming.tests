@@ -4,23 +4,15 @@ import test_tabs { BrowserTab, css, open_tab, wait }
 import ./rules/color { Color }
 import ./rules/level { tour }
 import ./rules/point { Point }
-import ./steps { drawn_polygon, figures, lob, patch_colors, point_at, press_at, tap_at }
+import ./steps {
+  bare_first_wall, begin_drag, drawn_polygon, figures, let_go, lob, patch_colors, point_at,
+  press_at, tap_at,
+}
 
 with test_tabs
 
-const untouched = "10 balloons left, 0 of 6 painted, 0 clashes"
-
 // This streak would run from patch 0 right across patch 2, and into patch 4.
-fn begin_streak(tab: BrowserTab) {
-  point_at(tab, 300, 40)
-  tab.pointer_down()
-  point_at(tab, 580, 40)
-}
-
-fn let_go(tab: BrowserTab) {
-  tab.pointer_up()
-  wait(1s)
-}
+fn begin_streak(tab: BrowserTab) { begin_drag(tab, Point(300, 40), Point(580, 40)) }
 
 fn drawn_circle(tab: BrowserTab, selector: Str) -> (Point, F64) {
   circle = css(selector)
@@ -99,10 +91,8 @@ test "each splash of a game has just the body, drips and droplets that were outl
   tab.set_frame_rate(10)
   var rng = random.new(1)
   for _ in 0..10 {
-    (x, y) = (840.0 * rng.float(), 480.0 * rng.float())
-    point_at(tab, x, y)
-    tab.pointer_down()
-    point_at(tab, 840.0 * rng.float(), 480.0 * rng.float())
+    from = Point(840.0 * rng.float(), 480.0 * rng.float())
+    begin_drag(tab, from, Point(840.0 * rng.float(), 480.0 * rng.float()))
     body = drawn_polygon(tab, ".sight .rim")
     (drips, droplets) = (drawn_drips(tab, ".sight"), drawn_circles(tab, ".sight"))
     let_go(tab)
@@ -117,7 +107,7 @@ test "starting over in the middle of a drag calls the throw off" {
   begin_streak(tab)
   tab.press_in("Start over", "enter")
   let_go(tab)
-  expect figures(tab) == untouched
+  expect figures(tab) == bare_first_wall
 }
 
 test "a click that wobbles is still a steep lob" {
@@ -136,18 +126,16 @@ test "letting go over the quay keeps the balloon" {
   point_at(tab, 400, 660)
   expect tab.is_visible("Let go here to keep the balloon.") and tab.count(css(".sight")) == 0
   let_go(tab)
-  expect figures(tab) == untouched
+  expect figures(tab) == bare_first_wall
 }
 
 test "a press beside the wall, or with the right button, throws nothing" {
   tab = open_tab("/")
-  point_at(tab, 400, 580)
-  tab.pointer_down()
-  point_at(tab, 400, 300)
+  begin_drag(tab, Point(400, 580), Point(400, 300))
   let_go(tab)
   tab.right_click(css("#scene"))
   wait(1s)
-  expect figures(tab) == untouched
+  expect figures(tab) == bare_first_wall
 }
 
 test "pressing a button over the wall twice costs no balloon, but a later press there does" {
@@ -189,7 +177,7 @@ test "a touch that's interrupted throws nothing" {
   expect tab.count(css(".sight")) == 1
   tab.cancel_touch()
   wait(1s)
-  expect figures(tab) == untouched and tab.count(css(".sight")) == 0
+  expect figures(tab) == bare_first_wall and tab.count(css(".sight")) == 0
 }
 
 test "two fingers neither move a standing aim nor throw" {
@@ -200,7 +188,7 @@ test "two fingers neither move a standing aim nor throw" {
   tab.finger_move(css("#scene"), 720, 400, finger: 2)
   tab.finger_up(finger: 2)
   wait(1s)
-  expect figures(tab) == untouched
+  expect figures(tab) == bare_first_wall
   tab.finger_up()
   tab.tap("Throw")
   wait(1s)

@@ -1,10 +1,7 @@
-// The first wall's patches lie like this:  0 2 4
-//                                          1 3 5
-// Patch 3 is a neighbor of all the others.
 import test_tabs { css, open_tab }
 import ./rules/level { tour }
 import ./rules/point { Point }
-import ./steps { drawn_polygon, figures, lob, patch_colors }
+import ./steps { after_one_lob, bare_first_wall, drawn_polygon, figures, lob, patch_colors }
 
 with test_tabs
 
@@ -20,10 +17,10 @@ test "the first wall is drawn with the patches that the rules use" {
 
 test "a lob colors the patch that it hits, and costs a balloon" {
   tab = open_tab("/")
-  expect figures(tab) == "10 balloons left, 0 of 6 painted, 0 clashes"
+  expect figures(tab) == bare_first_wall
   lob(tab, "Blue", 720, 100)
   expect patch_colors(tab) == "none none none none blue none"
-  expect figures(tab) == "9 balloons left, 1 of 6 painted, 0 clashes"
+  expect figures(tab) == after_one_lob
   expect tab.count(css(".rack .balloon")) == 10 and tab.count(css(".rack .spent")) == 1
   expect tab.count(css(".mural .emblem")) == 1 and tab.count(css("#emblem-4 .paint-blue")) == 1
   expect drawn_polygon(tab, ".dry .paint-blue .body").center().distance_to(Point(720, 100)) < 10.0

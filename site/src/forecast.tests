@@ -1,12 +1,11 @@
-// The first wall's patches lie like this:  0 2 4
-//                                          1 3 5
+// The forecast on the page.
 import random
 import test_tabs { BrowserTab, css, open_tab, role, wait }
 import ./rules/color { Color }
 import ./rules/point { Point }
 import ./steps {
-  drag_finger, drawn_place, drawn_polygon, figures, forecast_line, launch, line_up_a_win, lob,
-  marks, patch_colors, point_at,
+  bare_first_wall, drag_finger, drawn_place, drawn_polygon, figures, forecast_line, launch,
+  line_up_a_win, lob, marks, patch_colors, point_at,
 }
 
 with test_tabs
@@ -18,7 +17,7 @@ test "a lob is forecast while the tally shows the wall as it is, and then does j
   expect marks(tab) == "3 red, 5 red, clash-3-5"
   expect tab.count(css(".clash, .mural .emblem")) == 0
   expect tab.texts(role(:status)).has("After this throw: 2 of 6 painted, 1 clash")
-  expect figures(tab) == "10 balloons left, 0 of 6 painted, 0 clashes"
+  expect figures(tab) == bare_first_wall
   expect tab.is_visible("0 used, 3 stars in 5")
 
   lob(tab, "Red", 520, 400)

@@ -2,7 +2,10 @@ import test_tabs { BrowserTab, css, open_blank_tab, open_tab, wait }
 import ./rules/aim { Aim }
 import ./rules/color { Color }
 import ./rules/point { Point }
-import ./steps { figures, launch, line_up_a_win, lob, patch_colors, tally_at, throw, wall_name }
+import ./steps {
+  after_one_lob, bare_first_wall, figures, launch, line_up_a_win, lob, patch_colors, tally_at,
+  throw, wall_name,
+}
 
 with test_tabs
 
@@ -76,7 +79,7 @@ test "a game that's reloaded after each streak matches one that isn't, until it'
 
   expect reloaded.is_visible("Out of balloons") and reloaded.stored(:local, "wall") is none
   reloaded.reload()
-  expect figures(reloaded) == "10 balloons left, 0 of 6 painted, 0 clashes"
+  expect figures(reloaded) == bare_first_wall
 }
 
 // These go past the wall's sides and the longest sweep, as a player's hand can.
@@ -102,7 +105,7 @@ test "a kept wall that can't be read or played is passed over, and the scores su
   sound = kept_text(1, 1)
   tab.store(:local, "wall", sound)
   tab.visit("/")
-  expect figures(tab) == "9 balloons left, 1 of 6 painted, 0 clashes"
+  expect figures(tab) == after_one_lob
 
   damaged: List<Text> = [
     "",
@@ -178,5 +181,5 @@ test "a winning landing leaves nothing kept, and doesn't touch the game in anoth
   lob(other, "Red", 150, 120)
   lob(winner, "Green", 730, 400)
   expect open_tab("/").is_visible("Wall 2 of 12: Baker's Yard")
-  expect figures(other) == "9 balloons left, 1 of 6 painted, 0 clashes"
+  expect figures(other) == after_one_lob
 }

@@ -1,5 +1,8 @@
 import test_tabs { css, open_tab, wait }
-import ./steps { drawn_polygon, figures, forecast_line, line_up_a_win, lob, patch_colors, point_at }
+import ./steps {
+  after_one_lob, bare_first_wall, drawn_polygon, figures, forecast_line, line_up_a_win, lob,
+  patch_colors, point_at,
+}
 
 with test_tabs
 
@@ -95,7 +98,7 @@ test "Escape calls off a drag" {
   point_at(tab, 500, 40)
   tab.pointer_up()
   wait(1s)
-  expect figures(tab) == "10 balloons left, 0 of 6 painted, 0 clashes"
+  expect figures(tab) == bare_first_wall
 }
 
 test "the arrows don't move a drag, and Space in the middle of one throws just one balloon" {
@@ -109,5 +112,5 @@ test "the arrows don't move a drag, and Space in the middle of one throws just o
   tab.pointer_up()
   wait(1s)
   expect drawn_polygon(tab, ".dry .body") == outlined
-  expect figures(tab) == "9 balloons left, 1 of 6 painted, 0 clashes"
+  expect figures(tab) == after_one_lob
 }

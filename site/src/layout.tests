@@ -1,7 +1,7 @@
 import random
-import test_tabs { BrowserTab, css, open_blank_tab, open_tab }
+import test_tabs { BrowserTab, css, open_tab }
 import ./rules/game { Outcome }
-import ./steps { tap_at, lob, paint_first_wall, point_at, tally_at }
+import ./steps { lob, open_phone, paint_first_wall, point_at, tally_at, tap_at }
 
 with test_tabs
 
@@ -51,9 +51,7 @@ fn expect_playable(tab: BrowserTab, width: Int, height: Int) {
 
 test "at any size the wall is playable and no control is hidden, during a game or after it" {
   set_time_limit(5m)
-  tab = open_blank_tab()
-  tab.add_touch_screen()  // Buttons are larger for fingers.
-  tab.visit("/")
+  tab = open_phone()
   match each(Outcome.playing, Outcome.won, Outcome.lost) {
     :playing => {}
     :won => paint_first_wall(tab)
@@ -89,10 +87,7 @@ fn expect_in_view(tab: BrowserTab, selector: Str, width: Int, height: Int) {
 
 test "a phone shows all that a throw needs at once, and the buttons move nothing" {
   (width, height) = each((360, 640), (844, 390))
-  tab = open_blank_tab()
-  tab.add_touch_screen()
-  tab.resize(width, height)
-  tab.visit("/")
+  tab = open_phone(width: width, height: height)
   before = tab.bounding_boxes(css("#patches, .bucket"))
   tap_at(tab, 520, 400)
   expect tab.count(css("#forecast, #throw-buttons button")) == 3
@@ -104,9 +99,7 @@ test "a phone shows all that a throw needs at once, and the buttons move nothing
 
 test "at any size a standing aim's line and buttons cover nothing, and move nothing" {
   set_time_limit(5m)
-  tab = open_blank_tab()
-  tab.add_touch_screen()
-  tab.visit("/")
+  tab = open_phone()
   tab.click("Choose a wall")
   tab.click(css("#wall-12"))
   for n in 1..=6 { lob(tab, "Red", 120.0 * F64(n), 240) }
@@ -126,9 +119,7 @@ test "at any size a standing aim's line and buttons cover nothing, and move noth
 
 test "the words on a bad link show and cover nothing at any size, and move nothing as they go" {
   set_time_limit(5m)
-  tab = open_blank_tab()
-  tab.add_touch_screen()
-  tab.visit("/?wall=0")
+  tab = open_phone(address: "/?wall=0")
   for width in [305, 320, 360, 480, 520, 530, 568, 844, 865, 1280] {
     for height in [256, 390, 473, 513, 800] {
       tab.resize(width, height)

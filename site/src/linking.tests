@@ -1,13 +1,15 @@
 import test_tabs { BrowserTab, css, open_blank_tab, open_tab, role, wait }
 import ./rules/solutions
-import ./steps { figures, forecast_line, launch, lob, paint_first_wall, point_at, throw, wall_name }
+import ./steps {
+  after_one_lob, bare_first_wall, figures, forecast_line, launch, lob, paint_first_wall, point_at,
+  throw, wall_name,
+}
 
 with test_tabs
 
 const wall_one = "Wall 1 of 12: The Boathouse"
 const wall_seven = "Wall 7 of 12: The Tulip Market"
 const bare_seven = "19 balloons left, 0 of 18 painted, 0 clashes"
-const one_lob = "9 balloons left, 1 of 6 painted, 0 clashes"
 
 fn forecast_in_middle(tab: BrowserTab) -> Text {
   point_at(tab, 420, 240)
@@ -51,7 +53,7 @@ test "a linked win is scored, and the link isn't followed again from the next wa
   expect wall_name(tab) == "Wall 2 of 12: Baker's Yard"
 
   tab.visit("/?wall=1")
-  expect figures(tab) == "10 balloons left, 0 of 6 painted, 0 clashes"
+  expect figures(tab) == bare_first_wall
   tab.click("Choose a wall")
   expect tab.count(css("#wall-1 .earned")) == 2
 }
@@ -99,7 +101,7 @@ test "a link to the wall that's half painted goes back to its paint" {
   lob(tab, "Red", 150, 120)
   tab.reload()
   for opened in [tab, open_tab("/?wall=1"), open_tab("/")] {
-    expect figures(opened) == one_lob and opened.count(css("dialog")) == 0
+    expect figures(opened) == after_one_lob and opened.count(css("dialog")) == 0
   }
 
   // Neither answer to Start over is a move to another wall.
@@ -121,11 +123,11 @@ test "a link to another wall asks first, until it's answered, and can be turned 
   tab = open_link_over_paint()
   tab.reload()
   expect tab.is_visible("The link that you opened leads to {wall_seven}.")
-  expect tab.is_focused("Keep painting") and figures(open_tab("/")) == one_lob
+  expect tab.is_focused("Keep painting") and figures(open_tab("/")) == after_one_lob
   if each(true, false) { tab.click("Keep painting") } else { tab.press("escape") }
-  expect figures(tab) == one_lob
+  expect figures(tab) == after_one_lob
   tab.reload()
-  expect figures(tab) == one_lob and tab.count(css("dialog")) == 0
+  expect figures(tab) == after_one_lob and tab.count(css("dialog")) == 0
 }
 
 test "Wipe it follows the link" {
@@ -147,7 +149,7 @@ test "a bare linked wall is shown again after another tab's landing, and leaves 
   }
 
   linked.click("Start over")
-  expect figures(open_tab("/")) == one_lob
+  expect figures(open_tab("/")) == after_one_lob
 }
 
 test "a tab that has left a bare linked wall is asked when it opens that link again" {
@@ -162,7 +164,7 @@ test "a tab that has left a bare linked wall is asked when it opens that link ag
 
   lob(tab, "Red", 150, 120)
   tab.visit("/?wall=7")
-  expect tab.is_visible("Wipe it") and figures(tab) == one_lob
+  expect tab.is_visible("Wipe it") and figures(tab) == after_one_lob
 }
 
 test "opening a link afresh asks about another tab's paint, though this tab had it bare" {
@@ -172,7 +174,7 @@ test "opening a link afresh asks about another tab's paint, though this tab had 
   linked.visit("/?wall=7")
   expect linked.is_visible("Wipe it")
   linked.reload()
-  expect linked.is_visible("Wipe it") and figures(linked) == one_lob
+  expect linked.is_visible("Wipe it") and figures(linked) == after_one_lob
 }
 
 test "a link is followed with storage full" {
@@ -217,7 +219,7 @@ test "a bad link opens the kept wall without asking, and its words go with a cha
   tab = open_tab("/")
   lob(tab, "Red", 150, 120)
   tab.visit("/?wall=13")
-  expect figures(tab) == one_lob and tab.count(css("dialog")) == 0
+  expect figures(tab) == after_one_lob and tab.count(css("dialog")) == 0
   for answer in ["Keep painting", "Wipe it"] {
     expect says_bad(tab)
     for control in ["Choose a wall", css("#wall-7"), answer] { tab.click(control) }

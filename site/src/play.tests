@@ -1,7 +1,10 @@
 import test_tabs { css, open_tab, wait }
 import ./rules/level { tour }
 import ./rules/solutions
-import ./steps { figures, lob, paint_first_wall, patch_colors, point_at, throw }
+import ./steps {
+  after_one_lob, bare_first_wall, figures, launch, lob, paint_first_wall, patch_colors, point_at,
+  throw,
+}
 
 with test_tabs
 
@@ -10,14 +13,12 @@ test "a double click throws one balloon" {
   point_at(tab, 150, 120)
   tab.double_click(css("#scene"))
   wait(2s)
-  expect figures(tab) == "9 balloons left, 1 of 6 painted, 0 clashes"
+  expect figures(tab) == after_one_lob
 }
 
 test "a balloon paints nothing until it lands, and keeps the color that it was thrown with" {
   tab = open_tab("/")
-  point_at(tab, 150, 120)
-  tab.pointer_down()
-  tab.pointer_up()
+  launch(tab, 150, 120)
   tab.click("Green")
   expect tab.count(css("#flying .paint-red")) == 1
   expect patch_colors(tab) == "none none none none none none"
@@ -28,14 +29,12 @@ test "a balloon paints nothing until it lands, and keeps the color that it was t
 
 test "a balloon that's in the air when the tab is hidden lands once" {
   tab = open_tab("/")
-  point_at(tab, 150, 120)
-  tab.pointer_down()
-  tab.pointer_up()
+  launch(tab, 150, 120)
   tab.hide()
   wait(1m)
   tab.show()
   wait(1s)
-  expect figures(tab) == "9 balloons left, 1 of 6 painted, 0 clashes"
+  expect figures(tab) == after_one_lob
   expect tab.count(css("#flying")) == 0
 }
 
@@ -78,7 +77,7 @@ test "running out of balloons loses, and offers the wall's answer and another tr
   tab.click("Show an answer")
   tab.click("Try again")
   expect patch_colors(tab) == "none none none none none none"
-  expect figures(tab) == "10 balloons left, 0 of 6 painted, 0 clashes"
+  expect figures(tab) == bare_first_wall
   tab.click("Choose a wall")
   expect tab.is_visible("0 of 36 stars")
 }
@@ -89,9 +88,9 @@ test "a balloon that's in the air doesn't land on a wall that was started over" 
   expect tab.count(css("#flying")) == 1
   tab.click("Start over")
   wait(1s)
-  expect figures(tab) == "10 balloons left, 0 of 6 painted, 0 clashes"
+  expect figures(tab) == bare_first_wall
   lob(tab, "Red", 150, 120)
-  expect figures(tab) == "9 balloons left, 1 of 6 painted, 0 clashes"
+  expect figures(tab) == after_one_lob
 }
 
 test "a recorded game on a phone shows, after each throw, just what the rules say" {

@@ -1,26 +1,14 @@
-// Lining a throw up by finger. The first wall's patches lie like this:  0 2 4
-//                                                                       1 3 5
-import test_tabs { BrowserTab, css, open_blank_tab, wait }
+// Lining a throw up by finger.
+import test_tabs { BrowserTab, css, wait }
 import ./rules/aim { Aim }
 import ./rules/level { tour }
 import ./rules/point { Point }
 import ./steps {
-  drag_finger, drawn_polygon, figures, forecast_line, line_up_a_win, lob, marks, patch_colors,
-  point_at, press_at, tap_at,
+  bare_first_wall, begin_drag, drag_finger, drawn_polygon, figures, forecast_line, line_up_a_win,
+  lob, marks, open_phone, patch_colors, point_at, press_at, tap_at,
 }
 
 with test_tabs
-
-const untouched = "10 balloons left, 0 of 6 painted, 0 clashes"
-
-fn open_phone() -> BrowserTab {
-  tab = open_blank_tab()
-  tab.add_touch_screen()
-  tab.resize(360, 640)
-  tab.set_frame_rate(10)
-  tab.visit("/")
-  tab
-}
 
 fn stands(tab: BrowserTab) -> Bool {
   tab.is_visible("Throw") and tab.is_visible("Call it off") and tab.count(css(".sight")) == 1
@@ -44,7 +32,7 @@ test "a tap replaces a standing aim, which survives turning the phone and can be
   tap_at(tab, 150, 120)
   tab.tap("Start over")
   wait(1s)
-  expect tab.count(css("dialog")) == 0 and has_no_aim(tab) and figures(tab) == untouched
+  expect tab.count(css("dialog")) == 0 and has_no_aim(tab) and figures(tab) == bare_first_wall
   expect tab.stored_keys(:local).is_empty()
 }
 
@@ -54,7 +42,9 @@ test "Throw or Space throws what was outlined, with the bucket that's now picked
   drag_finger(tab, Point(200, 120), Point(320, 120))
   tab.tap("Blue")
   wait(1s)
-  expect stands(tab) and marks(tab) == "0 blue, 2 blue, clash-0-2" and figures(tab) == untouched
+  expect stands(tab)
+    and marks(tab) == "0 blue, 2 blue, clash-0-2"
+    and figures(tab) == bare_first_wall
   outlined = drawn_polygon(tab, ".sight .rim")
 
   button = tab.bounding_box("Throw")
@@ -77,7 +67,7 @@ test "lifting a finger over the quay leaves no aim, not even the one that stood 
   tap_at(tab, 450, 350)
   drag_finger(tab, Point(150, 120), Point(150, 660))
   wait(1s)
-  expect has_no_aim(tab) and figures(tab) == untouched
+  expect has_no_aim(tab) and figures(tab) == bare_first_wall
 }
 
 test "an aim that's lined up during a flight waits for the landing" {
@@ -154,7 +144,7 @@ test "the arrows move a standing aim, and Space on Call it off doesn't throw it"
   expect stands(tab) and marks(tab) == "4 red"
   tab.press_in("Call it off", "space")
   wait(1s)
-  expect has_no_aim(tab) and figures(tab) == untouched
+  expect has_no_aim(tab) and figures(tab) == bare_first_wall
 }
 
 // The outline has to be that of the first balloon, thrown along this line.
@@ -169,7 +159,7 @@ test "a drag on the canal slides a streak half as far, and a double tap throws i
   tab = open_phone()
   drag_finger(tab, Point(100, 120), Point(220, 120))
   wait(1s)
-  expect figures(tab) == untouched
+  expect figures(tab) == bare_first_wall
   expect forecast_line(tab) == "After this throw: 1 of 6 painted, 0 clashes"
   drag_finger(tab, Point(300, 580), Point(500, 580))
   expect_streak(tab, Point(200, 120), Point(320, 120))
@@ -197,7 +187,7 @@ test "a slide may begin anywhere below the wall, and end anywhere" {
   expect_streak(tab, Point(120, 70), Point(240, 110))
   drag_finger(tab, Point(400, 1180), Point(600, 1180))
   expect_streak(tab, Point(220, 70), Point(340, 110))
-  expect stands(tab) and figures(tab) == untouched
+  expect stands(tab) and figures(tab) == bare_first_wall
 }
 
 test "a slide stops at the wall's edge, leaves it as the finger turns, and can be interrupted" {
@@ -232,9 +222,7 @@ test "nothing slides with no aim standing, for a mouse, or for a second finger" 
   expect has_no_aim(tab)
 
   drag_finger(tab, Point(100, 120), Point(220, 120))
-  point_at(tab, 300, 580)
-  tab.pointer_down()
-  point_at(tab, 500, 300)
+  begin_drag(tab, Point(300, 580), Point(500, 300))
   tab.pointer_up()
   tab.finger_down(css("#scene"), 300, 580)
   for y in [580.0, 300.0] {
@@ -246,5 +234,5 @@ test "nothing slides with no aim standing, for a mouse, or for a second finger" 
   tab.finger_up()
   wait(1s)
   expect_streak(tab, Point(100, 120), Point(220, 120))
-  expect figures(tab) == untouched
+  expect figures(tab) == bare_first_wall
 }

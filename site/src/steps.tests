@@ -1,9 +1,27 @@
 // What the page tests do to the page, and read back from it.
-import test_tabs { BrowserTab, css, wait }
+//
+// The first wall's patches lie like this:  0 2 4
+//                                          1 3 5
+// Patch 3 is a neighbor of all the others.
+import test_tabs { BrowserTab, css, open_blank_tab, wait }
 import ./rules/aim { Aim }
 import ./rules/color { Color }
 import ./rules/point { Point }
 import ./rules/polygon { Polygon }
+
+// The first wall's `figures` as it starts, and after a lob that colors one patch.
+pub const bare_first_wall = "10 balloons left, 0 of 6 painted, 0 clashes"
+pub const after_one_lob = "9 balloons left, 1 of 6 painted, 0 clashes"
+
+// Buttons are larger on a touch screen.
+pub fn open_phone(address: Str = "/", width: Int = 360, height: Int = 640) -> BrowserTab {
+  tab = open_blank_tab()
+  tab.add_touch_screen()
+  tab.resize(width, height)
+  tab.set_frame_rate(10)
+  tab.visit(address)
+  tab
+}
 
 pub fn drawn_polygon(tab: BrowserTab, selector: Str) -> Polygon {
   path = tab.attribute(css(selector), "d") else panic("that isn't a path")
@@ -35,6 +53,8 @@ pub fn press_at(tab: BrowserTab, target: Str, x: F64, y: F64, is_touch: Bool) {
   }
 }
 
+pub fn click_at(tab: BrowserTab, x: F64, y: F64) { press_at(tab, css("#scene"), x, y, false) }
+
 pub fn tap_at(tab: BrowserTab, x: F64, y: F64) { press_at(tab, css("#scene"), x, y, true) }
 
 pub fn drag_finger(tab: BrowserTab, from: Point, to: Point) {
@@ -43,30 +63,39 @@ pub fn drag_finger(tab: BrowserTab, from: Point, to: Point) {
   tab.finger_up()
 }
 
-pub fn lob(tab: BrowserTab, bucket: Str, x: F64, y: F64) {
-  tab.set_frame_rate(10)  // Fewer frames make a long game quicker to test.
-  tab.click(bucket)
-  point_at(tab, x, y)
+// This leaves the mouse's button down.
+pub fn begin_drag(tab: BrowserTab, from: Point, to: Point) {
+  point_at(tab, from.x, from.y)
   tab.pointer_down()
+  point_at(tab, to.x, to.y)
+}
+
+// This waits for any balloon to land.
+pub fn let_go(tab: BrowserTab) {
   tab.pointer_up()
   wait(1s)
 }
 
 // This leaves the balloon in the air.
 pub fn launch(tab: BrowserTab, x: F64, y: F64) {
-  point_at(tab, x, y)
-  tab.pointer_down()
-  tab.pointer_up()
+  click_at(tab, x, y)
   expect tab.count(css("#flying")) == 1
 }
 
+fn pick_bucket(tab: BrowserTab, bucket: Str) {
+  tab.set_frame_rate(10)  // Fewer frames make a long game quicker to test.
+  tab.click(bucket)
+}
+
 pub fn throw(tab: BrowserTab, color: Color, aim: Aim) {
-  tab.set_frame_rate(10)
-  tab.click(color.label)
-  point_at(tab, aim.target.x, aim.target.y)
-  tab.pointer_down()
-  point_at(tab, aim.target.x + aim.sweep.x, aim.target.y + aim.sweep.y)
-  tab.pointer_up()
+  pick_bucket(tab, color.label)
+  begin_drag(tab, aim.target, aim.target + aim.sweep)
+  let_go(tab)
+}
+
+pub fn lob(tab: BrowserTab, bucket: Str, x: F64, y: F64) {
+  pick_bucket(tab, bucket)
+  click_at(tab, x, y)
   wait(1s)
 }
 
@@ -113,20 +142,22 @@ pub fn tally_at(tab: BrowserTab, x: F64, y: F64) -> Text {
   entries.join("; ")
 }
 
-// Throws five lobs at the first wall, and aims a sixth that will finish it.
-pub fn line_up_a_win(tab: BrowserTab) {
+fn lob_all_but_the_last(tab: BrowserTab) {
   lob(tab, "Red", 150, 120)
   lob(tab, "Blue", 150, 420)
   lob(tab, "Blue", 450, 80)
   lob(tab, "Yellow", 450, 350)
   lob(tab, "Red", 740, 80)
+}
+
+// Throws five lobs at the first wall, and aims a sixth that will finish it.
+pub fn line_up_a_win(tab: BrowserTab) {
+  lob_all_but_the_last(tab)
   tab.click("Green")
   point_at(tab, 730, 400)
 }
 
 pub fn paint_first_wall(tab: BrowserTab) {
-  line_up_a_win(tab)
-  tab.pointer_down()
-  tab.pointer_up()
-  wait(1s)
+  lob_all_but_the_last(tab)
+  lob(tab, "Green", 730, 400)
 }

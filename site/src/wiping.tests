@@ -1,10 +1,7 @@
 import test_tabs { BrowserTab, css, open_tab, role, wait }
-import ./steps { figures, launch, line_up_a_win, lob, press_at }
+import ./steps { after_one_lob, bare_first_wall, figures, launch, line_up_a_win, lob, press_at }
 
 with test_tabs
-
-const bare = "10 balloons left, 0 of 6 painted, 0 clashes"
-const one_lob = "9 balloons left, 1 of 6 painted, 0 clashes"
 
 fn open_half_painted() -> BrowserTab {
   tab = open_tab("/")
@@ -23,18 +20,18 @@ test "a half-painted wall is wiped only by choosing to, and then stays bare" {
   tab = open_half_painted()
   tab.click("Start over")
   tab.press("escape")
-  expect figures(tab) == one_lob
+  expect figures(tab) == after_one_lob
 
   tab.click("Choose a wall")
   tab.click(css("#wall-5"))
   tab.click("Keep painting")
-  expect tab.is_visible("Wall 1 of 12: The Boathouse") and figures(tab) == one_lob
+  expect tab.is_visible("Wall 1 of 12: The Boathouse") and figures(tab) == after_one_lob
 
   tab.click("Start over")
   tab.click("Wipe it")
-  expect figures(tab) == bare
+  expect figures(tab) == bare_first_wall
   tab.reload()
-  expect figures(tab) == bare
+  expect figures(tab) == bare_first_wall
   tab.click("Start over")
   expect tab.count(css("dialog")) == 0
 }
@@ -69,7 +66,7 @@ test "a held key doesn't wipe, even if the focus moves to Wipe it" {
     tab.key_repeat(key)
     tab.key_up(key)
     tab.click("Keep painting")
-    expect figures(tab) == one_lob
+    expect figures(tab) == after_one_lob
   }
 }
 
@@ -86,7 +83,7 @@ test "a double click or tap on a card that lies under Wipe it doesn't wipe" {
   wait(300ms)
   press_at(tab, "Wipe it", 34, 15, is_touch)
   wait(1s)
-  expect tab.is_visible("Wipe it") and figures(tab) == one_lob
+  expect tab.is_visible("Wipe it") and figures(tab) == after_one_lob
   if is_touch { tab.tap("Wipe it") } else { tab.press_in("Wipe it", "enter") }
   expect tab.is_visible("Wall 6 of 12: Cooper's Lock")
 }
@@ -94,7 +91,7 @@ test "a double click or tap on a card that lies under Wipe it doesn't wipe" {
 test "a double click on either answer throws nothing at the wall behind it" {
   set_time_limit(120s)
   tab = open_half_painted()
-  for (answer, expected) in [("Keep painting", one_lob), ("Wipe it", bare)] {
+  for (answer, expected) in [("Keep painting", after_one_lob), ("Wipe it", bare_first_wall)] {
     tab.click("Start over")
     tab.double_click(answer)
     wait(1s)
@@ -120,7 +117,7 @@ test "a first balloon that lands while the gallery is open is protected too" {
   tab.click("Choose a wall")
   wait(1s)
   tab.click("Surprise me")
-  expect tab.is_visible("Wipe it") and figures(tab) == one_lob
+  expect tab.is_visible("Wipe it") and figures(tab) == after_one_lob
 }
 
 test "the question gives way to a result, and nothing is asked after that" {
@@ -140,5 +137,5 @@ test "the question gives way to a result, and nothing is asked after that" {
   expect tab.is_visible(if is_won { "What a wall!" } else { "Out of balloons" })
   expect not tab.is_visible("Wipe it")
   tab.click(role(:button, "Start over"))
-  expect figures(tab) == bare
+  expect figures(tab) == bare_first_wall
 }

@@ -1,7 +1,9 @@
 import test_tabs { BrowserTab, css, open_blank_tab, open_tab, wait }
 import ../rules/solutions
 import ../rules/wall { Wall }
-import ../steps { drawn_polygon, figures, lob, paint_first_wall, point_at, throw, wall_name }
+import ../steps {
+  after_one_lob, drawn_polygon, figures, lob, paint_first_wall, point_at, throw, wall_name,
+}
 
 with test_tabs
 
@@ -109,7 +111,7 @@ test "picking the wall that's half painted keeps its paint" {
   lob(tab, "Red", 150, 120)
   tab.click("Choose a wall")
   tab.click(css("#wall-1"))
-  expect figures(tab) == "9 balloons left, 1 of 6 painted, 0 clashes"
+  expect figures(tab) == after_one_lob
 }
 
 test "picking the wall that has just been won starts it bare, and keeps its score" {
