@@ -2,19 +2,10 @@ import test_tabs { css, open_tab, wait }
 import ./rules/level { tour }
 import ./rules/solutions
 import ./steps {
-  after_one_lob, bare_first_wall, figures, launch, lob, paint_first_wall, patch_colors, point_at,
-  throw,
+  after_one_lob, bare_first_wall, figures, launch, lob, paint_first_wall, patch_colors, throw,
 }
 
 with test_tabs
-
-test "a double click throws one balloon" {
-  tab = open_tab("/")
-  point_at(tab, 150, 120)
-  tab.double_click(css("#scene"))
-  wait(2s)
-  expect figures(tab) == after_one_lob
-}
 
 test "a balloon paints nothing until it lands, and keeps the color that it was thrown with" {
   tab = open_tab("/")

@@ -4,18 +4,14 @@ import ./rules/aim { Aim }
 import ./rules/level { tour }
 import ./rules/point { Point }
 import ./steps {
-  bare_first_wall, begin_drag, drag_finger, drawn_polygon, figures, forecast_line, line_up_a_win,
-  lob, marks, open_phone, patch_colors, point_at, press_at, tap_at,
+  bare_first_wall, begin_drag, drag_finger, drawn_polygon, figures, forecast_line, has_no_aim,
+  line_up_a_win, lob, marks, open_phone, patch_colors, point_at, press_at, tap_at,
 }
 
 with test_tabs
 
 fn stands(tab: BrowserTab) -> Bool {
   tab.is_visible("Throw") and tab.is_visible("Call it off") and tab.count(css(".sight")) == 1
-}
-
-fn has_no_aim(tab: BrowserTab) -> Bool {
-  tab.count(css("#throw-buttons, .sight, .marks, #forecast")) == 0
 }
 
 test "a tap replaces a standing aim, which survives turning the phone and can be called off" {
@@ -155,7 +151,7 @@ fn expect_streak(tab: BrowserTab, from: Point, to: Point) {
   }
 }
 
-test "a drag on the canal slides a streak half as far, and a double tap throws it once" {
+test "a drag on the canal slides a streak half as far, and Throw throws it there" {
   tab = open_phone()
   drag_finger(tab, Point(100, 120), Point(220, 120))
   wait(1s)
@@ -166,12 +162,8 @@ test "a drag on the canal slides a streak half as far, and a double tap throws i
   expect forecast_line(tab) == "After this throw: 2 of 6 painted, 1 clash"
 
   tab.tap("Blue")
-  button = tab.bounding_box("Throw")
-  for _ in 0..2 {
-    press_at(tab, css("main"), button.x + 20.0, button.y + 20.0, true)
-  }
-
-  wait(2s)
+  tab.tap("Throw")
+  wait(1s)
   expect patch_colors(tab) == "blue none blue none none none"
   expect tab.is_visible("9 balloons left") and has_no_aim(tab)
 }

@@ -3,7 +3,7 @@
 // The first wall's patches lie like this:  0 2 4
 //                                          1 3 5
 // Patch 3 is a neighbor of all the others.
-import test_tabs { BrowserTab, css, open_blank_tab, wait }
+import test_tabs { BrowserTab, css, open_blank_tab, open_tab, wait }
 import ./rules/aim { Aim }
 import ./rules/color { Color }
 import ./rules/point { Point }
@@ -23,10 +23,31 @@ pub fn open_phone(address: Str = "/", width: Int = 360, height: Int = 640) -> Br
   tab
 }
 
+pub fn open_with_scores(saved: Str) -> BrowserTab {
+  tab = open_blank_tab()
+  tab.store(:local, "scores", saved)
+  tab.visit("/")
+  tab
+}
+
+pub fn open_half_painted() -> BrowserTab {
+  tab = open_tab("/")
+  lob(tab, "Red", 150, 120)
+  tab
+}
+
 pub fn drawn_polygon(tab: BrowserTab, selector: Str) -> Polygon {
   path = tab.attribute(css(selector), "d") else panic("that isn't a path")
   pairs = path.replace("M", " ").replace("Z", "")
   Polygon { corners: pairs.words().list().map(pair => read_point(pair) else panic("not a point")) }
+}
+
+// Its center and its radius.
+pub fn drawn_circle(tab: BrowserTab, selector: Str) -> (Point, F64) {
+  circle = css(selector)
+  [x, y, radius] = ["cx", "cy", "r"].filter_map(name => tab.attribute(circle, name)?.to_float())
+    else panic("that isn't a circle")
+  (Point(x, y), radius)
 }
 
 // Where a group has been moved to.
@@ -69,6 +90,9 @@ pub fn begin_drag(tab: BrowserTab, from: Point, to: Point) {
   tab.pointer_down()
   point_at(tab, to.x, to.y)
 }
+
+// This streak would run from patch 0 right across patch 2, and into patch 4.
+pub fn begin_streak(tab: BrowserTab) { begin_drag(tab, Point(300, 40), Point(580, 40)) }
 
 // This waits for any balloon to land.
 pub fn let_go(tab: BrowserTab) {
@@ -116,6 +140,10 @@ pub fn figures(tab: BrowserTab) -> Text {
 }
 
 pub fn forecast_line(tab: BrowserTab) -> Text { tab.texts(css("#forecast")).join("") }
+
+pub fn has_no_aim(tab: BrowserTab) -> Bool {
+  tab.count(css("#throw-buttons, .sight, .marks, #forecast")) == 0
+}
 
 // The forecast's marks, as in "3 red, 5 red, clash-3-5, mend-0-1".
 pub fn marks(tab: BrowserTab) -> Text {

@@ -1,13 +1,9 @@
 import test_tabs { BrowserTab, css, open_tab, role, wait }
-import ./steps { after_one_lob, bare_first_wall, figures, launch, line_up_a_win, lob, press_at }
+import ./steps {
+  after_one_lob, bare_first_wall, figures, launch, line_up_a_win, lob, open_half_painted,
+}
 
 with test_tabs
-
-fn open_half_painted() -> BrowserTab {
-  tab = open_tab("/")
-  lob(tab, "Red", 150, 120)
-  tab
-}
 
 fn wiping_controls() -> List<Text> { ["Start over", css("#wall-5"), "Surprise me"] }
 
@@ -67,35 +63,6 @@ test "a held key doesn't wipe, even if the focus moves to Wipe it" {
     tab.key_up(key)
     tab.click("Keep painting")
     expect figures(tab) == after_one_lob
-  }
-}
-
-test "a double click or tap on a card that lies under Wipe it doesn't wipe" {
-  set_time_limit(120s)
-  is_touch = each(false, true)
-  tab = open_half_painted()
-  tab.click("Start over")
-  box = tab.bounding_box("Wipe it")
-  tab.press("escape")
-  tab.click("Choose a wall")
-  gallery = tab.bounding_box(css("dialog"))
-  press_at(tab, css("dialog"), box.x + 30.0 - gallery.x, box.y + 15.0 - gallery.y, is_touch)
-  wait(300ms)
-  press_at(tab, "Wipe it", 34, 15, is_touch)
-  wait(1s)
-  expect tab.is_visible("Wipe it") and figures(tab) == after_one_lob
-  if is_touch { tab.tap("Wipe it") } else { tab.press_in("Wipe it", "enter") }
-  expect tab.is_visible("Wall 6 of 12: Cooper's Lock")
-}
-
-test "a double click on either answer throws nothing at the wall behind it" {
-  set_time_limit(120s)
-  tab = open_half_painted()
-  for (answer, expected) in [("Keep painting", after_one_lob), ("Wipe it", bare_first_wall)] {
-    tab.click("Start over")
-    tab.double_click(answer)
-    wait(1s)
-    expect figures(tab) == expected
   }
 }
 

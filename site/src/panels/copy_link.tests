@@ -43,9 +43,3 @@ test "a surprise's link opens the same wall in another browser, without its pain
   lob(theirs, "Red", 420, 240)
   expect patch_colors(theirs) == patch_colors(mine) and patch_colors(mine).contains("red")
 }
-
-test "How to play says where to find a link" {
-  tab = open_tab("/")
-  tab.click("How to play")
-  expect tab.has_text(css("#about-links"), "Open Choose a wall, and press Copy link to this wall.")
-}

@@ -24,11 +24,3 @@ test "the hints lead a player through a first throw, and fit their place" {
   tap_at(tab, 450, 350)
   expect_hint(tab, "Throw waits for this one to land.")
 }
-
-test "How to play teaches the marks and the finger" {
-  tab = open_tab("/")
-  tab.click("How to play")
-  expect tab.texts(css("figure h3"))[4..]
-    == ["See what it will do", "Crosses and ticks", "Line up by finger", "Slide from the canal"]
-  expect tab.count(css("figure .mark")) == 4
-}

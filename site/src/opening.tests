@@ -1,8 +1,9 @@
 import test_tabs { BrowserTab, css, open_blank_tab, open_tab, role, wait }
+import ./rules/level { tour }
 import ./rules/solutions
 import ./steps {
-  after_one_lob, bare_first_wall, figures, forecast_line, launch, lob, paint_first_wall, point_at,
-  throw, wall_name,
+  after_one_lob, bare_first_wall, figures, forecast_line, launch, lob, open_with_scores,
+  paint_first_wall, point_at, throw, wall_name,
 }
 
 with test_tabs
@@ -14,6 +15,17 @@ const bare_seven = "19 balloons left, 0 of 18 painted, 0 clashes"
 fn forecast_in_middle(tab: BrowserTab) -> Text {
   point_at(tab, 420, 240)
   forecast_line(tab)
+}
+
+test "once the tour is over the page opens at a surprise, and each surprise is new" {
+  all_won = tour.map(level => "[{level.seed},{level.par}]").join(",")
+  tab = open_with_scores(`{"best":[` + all_won + `]}`)
+  expect wall_name(tab).strip_prefix("Surprise Wall ")?.to_int() is some(0..=999_999)
+  first = tab.attribute(css("#patch-0"), "d")
+  tab.click("Choose a wall")
+  tab.click("Surprise me")
+  expect tab.attribute(css("#patch-0"), "d") != first
+  expect figures(tab) == "22 balloons left, 0 of 20 painted, 0 clashes"
 }
 
 test "a link opens a wall of the tour, and a reload shows it again while it's bare" {
