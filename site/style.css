@@ -6,6 +6,7 @@
   --ink: #33262e;
   --paper: #fff9ee;
   --water: #2c8494;
+  --alarm: #c00d62;
   --red: #e0322f;
   --yellow: #ffb805;
   --green: #0f9960;
@@ -55,9 +56,13 @@
 /* This has the scene's own box, and lets every press through to it. */
 .over-scene { grid-area: scene; position: relative; container-type: size; pointer-events: none; }
 
-/* A line of words by the wall. The camera shows 892 by 718 units. */
+/* A line of words by the wall. over_scene.stet gives the camera's numbers, in the world's units.
+   The words keep a gap from the wall, at distances that are measured from the scene's middle. */
 .over-scene p {
-  --unit: min(100cqw / 892, 100cqh / 718);
+  --unit: min(100cqw / var(--view-width), 100cqh / var(--view-height));
+  --wall-gap: 5;
+  --above-wall: calc((var(--middle-to-wall-top) + var(--wall-gap)) * var(--unit));
+  --below-wall: calc((var(--middle-to-wall-foot) + var(--wall-gap)) * var(--unit));
   position: absolute;
   inset-inline: 0.25rem;
   width: fit-content;

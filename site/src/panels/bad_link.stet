@@ -1,4 +1,6 @@
 // Says that the page was opened by a bad link. It takes no room, so nothing moves as it goes.
+import ../scene/over_scene { OverScene }
+
 pub view BadLink() {
-  <div class="over-scene"><p id="bad-link" role="alert">"That link doesn't lead to a wall"</p></div>
+  <OverScene><p id="bad-link" role="alert">"That link doesn't lead to a wall"</p></OverScene>
 }

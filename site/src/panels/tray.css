@@ -25,7 +25,7 @@
 .supply { grid-area: supply; }
 .panel.supply p { display: grid; line-height: 1.3; }
 .tally { grid-area: tally; }
-.alarm { color: #c00d62; font-weight: bold; }
+.alarm { color: var(--alarm); font-weight: bold; }
 
 .rack { display: flex; gap: 2px; align-items: center; height: 1.4rem; }
 
