@@ -1,4 +1,5 @@
 @import "stet/look";
+@import "./layouts.css";
 
 @palette { color: #17687a; gray: warm }
 
@@ -77,10 +78,6 @@
   text-wrap: balance;
 }
 
-@container (max-width: 16.5rem) {
-  .over-scene p { font-size: 0.7rem; }
-}
-
 .panel {
   border: 2px solid var(--ink);
   border-radius: var(--radius);
@@ -107,13 +104,6 @@
 }
 
 .sheet-of-paper h2 { margin: 0; font-family: var(--font-heading); font-size: 1.4rem; }
-
-/* In a short window, the controls move beside the wall, and scroll if they must. */
-@media (max-height: 32rem) and (orientation: landscape), (max-height: 29.5rem) {
-  .game { grid-template: "scene bar" auto "scene tray" 1fr / minmax(216px, 1fr) minmax(0, 16rem); }
-  #scene, .over-scene { position: sticky; top: 0; height: 100dvh; }
-  .game::before { content: ""; grid-area: 1 / 2 / 3 / 3; z-index: 1; background: #4a3e45; }
-}
 
 /* Without its flashing, a clash still stands out as a thick, dashed line. */
 @media (prefers-reduced-motion: reduce) {

@@ -13,13 +13,3 @@ div {
 
 button { width: 5.25rem; height: 2.75rem; padding: 0; font-size: 0.85rem; pointer-events: auto; }
 button.throw { border-color: var(--paper); background: var(--paint); color: var(--on-paint); font-size: 1.05rem; font-weight: bold; }
-
-/* Here the canal is too small to share, so they're on either side of the hint. */
-@media (max-width: 54rem) {
-  div { grid-area: tray; padding: 0 0.75rem 0.75rem; }
-}
-
-@media (max-height: 32rem) and (orientation: landscape), (max-height: 29.5rem) {
-  div { grid-area: scene; position: sticky; bottom: 0; padding: 0 0.4rem 0.3rem; }
-  button { height: min(2.75rem, 15dvh); min-height: 0; }
-}

@@ -27,18 +27,3 @@ hgroup p { margin: 0; color: var(--ink); font-size: 1.05rem; }
 @media (max-width: 36rem), (max-height: 32rem) and (orientation: landscape) {
   header, hgroup { flex-direction: column; align-items: center; }
 }
-
-@media (max-height: 32rem) and (orientation: landscape), (max-height: 29.5rem) {
-  header { gap: 0.25rem; padding: 0.3rem 0.5rem 0.5rem; }
-  h1 { padding-bottom: 0.3rem; color: var(--paper); font-size: 1rem; }
-  hgroup p { color: var(--paper); font-size: 0.75rem; }
-}
-
-/* The column beside the wall is narrow. */
-@media (max-width: 29.5rem) and (max-height: 29.5rem) {
-  header { padding: 0.2rem; text-align: center; }
-  h1 { font-size: 0.6rem; line-height: 1.2; }
-  hgroup p { font-size: 0.65rem; line-height: 1.2; }
-  .tools { display: grid; grid-template-columns: auto auto; gap: 0.25rem; }
-  .tools button { width: 2.25rem; min-width: 0; height: 2.25rem; min-height: 0; }
-}

@@ -50,41 +50,3 @@
 .handle { fill: none; }
 .pail { fill: #cfd6da; }
 .spill, .brim { fill: var(--paint); }
-
-@media (max-width: 54rem), (max-height: 32rem) {
-  .tray {
-    grid-template: "buckets buckets" "supply tally" "hint hint" / minmax(0, 19rem) minmax(0, 19rem);
-    gap: 0.5rem;
-  }
-
-  .panel { height: 5.2rem; padding: 0.35rem 0.5rem; font-size: min(0.85rem, 3.8vw); line-height: 1.3; }
-  .panel p { display: grid; }
-  #par { font-size: min(1em, 3.4vw); }
-  .rack { gap: 1px; }
-  .bucket { flex: 0 1 4.5rem; min-width: 0; }
-}
-
-@media (max-height: 32rem) and (orientation: landscape), (max-height: 29.5rem) {
-  .tray {
-    grid-template: "buckets" "supply" "tally" "hint" / minmax(0, 1fr);
-    gap: 0.3rem;
-    align-content: end;
-    padding-bottom: 0.2rem;
-  }
-
-  .panel { height: 3.5rem; padding-block: 0.15rem; font-size: 0.75rem; }
-  .panel p { display: flex; }
-  #par { font-size: 1em; }
-  .rack { height: 1rem; }
-  .balloon { flex-basis: 0.8rem; }
-  .buckets { margin-bottom: 0.25rem; }
-}
-
-/* The column beside the wall is narrow. */
-@media (max-width: 29.5rem) and (max-height: 29.5rem) {
-  /* It has room for its longest words, since a page that got shorter would scroll the buckets. */
-  .tray { align-content: start; min-height: clamp(19rem, 58rem - 155vw, 28rem); padding: 0.25rem; }
-  .buckets { display: grid; grid-template-columns: repeat(2, minmax(0, 3rem)); gap: 0.2rem; }
-  .bucket { width: auto; padding: 0.1rem; border-radius: 0.6rem; }
-  .panel { height: auto; padding-inline: 0.25rem; font-size: 0.7rem; }
-}

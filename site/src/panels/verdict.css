@@ -22,13 +22,3 @@ hgroup p { margin: 0; }
   .verdict { flex-direction: column; padding-inline: 0.75rem; text-align: center; }
   .row { justify-content: center; }
 }
-
-/* The column beside the wall is narrow. */
-@media (max-width: 29.5rem) and (max-height: 29.5rem) {
-  .verdict { place-self: start stretch; margin: 0.25rem; padding: 0.25rem; font-size: 0.7rem; }
-  .verdict :global(.stars) { font-size: 1.3rem; }
-  h2 { font-size: 0.8rem; }
-  hgroup p { font-size: inherit; }
-  .row { flex-direction: column; align-items: stretch; align-self: stretch; }
-  button { height: auto; padding-inline: 0.25rem; font-size: inherit; white-space: normal; }
-}

@@ -2,7 +2,7 @@
 import ../rules/point { Point }
 import ../rules/polygon { Bounds }
 
-// The least room that the style sheets give the scene is worked out from this by hand.
+// The least room for the scene, in style.css and layouts.css, is worked out from this by hand.
 pub const view_box = Bounds { left: -26, top: -46, right: 866, bottom: 672 }
 pub const view_width = view_box.right - view_box.left
 pub const view_height = view_box.bottom - view_box.top
