@@ -1,7 +1,7 @@
 import random
 import test_tabs { BrowserTab, css, open_tab }
 import ./rules/game { Outcome }
-import ./steps { lob, open_phone, paint_first_wall, point_at, tally_at, tap_at }
+import ./steps { lob, open_phone, open_touch_screen, paint_first_wall, point_at, tally_at, tap_at }
 
 with test_tabs
 
@@ -51,7 +51,7 @@ fn expect_playable(tab: BrowserTab, width: Int, height: Int) {
 
 test "at any size the wall is playable and no control is hidden, during a game or after it" {
   set_time_limit(5m)
-  tab = open_phone()
+  tab = open_touch_screen("/")
   match each(Outcome.playing, Outcome.won, Outcome.lost) {
     :playing => {}
     :won => paint_first_wall(tab)
@@ -99,9 +99,12 @@ test "a phone shows all that a throw needs at once, and the buttons move nothing
 
 test "at any size a standing aim's line and buttons cover nothing, and move nothing" {
   set_time_limit(5m)
-  tab = open_phone()
+  tab = open_touch_screen("/")
   tab.click("Choose a wall")
   tab.click(css("#wall-12"))
+
+  // In this large window the mouse comes to rest where no later size has a bucket, which would
+  // swell.
   for n in 1..=6 { lob(tab, "Red", 120.0 * F64(n), 240) }
   for width in [305, 320, 480, 520, 530, 568, 667, 864, 865] {
     for height in [256, 300, 473, 513, 800] {
@@ -119,7 +122,7 @@ test "at any size a standing aim's line and buttons cover nothing, and move noth
 
 test "the words on a bad link show and cover nothing at any size, and move nothing as they go" {
   set_time_limit(5m)
-  tab = open_phone(address: "/?wall=0")
+  tab = open_touch_screen("/?wall=0")
   for width in [305, 320, 360, 480, 520, 530, 568, 844, 865, 1280] {
     for height in [256, 390, 473, 513, 800] {
       tab.resize(width, height)

@@ -14,12 +14,17 @@ pub const bare_first_wall = "10 balloons left, 0 of 6 painted, 0 clashes"
 pub const after_one_lob = "9 balloons left, 1 of 6 painted, 0 clashes"
 
 // Buttons are larger on a touch screen.
-pub fn open_phone(address: Str = "/", width: Int = 360, height: Int = 640) -> BrowserTab {
+pub fn open_touch_screen(address: Str) -> BrowserTab {
   tab = open_blank_tab()
   tab.add_touch_screen()
+  tab.visit(address)
+  tab
+}
+
+pub fn open_phone(width: Int = 360, height: Int = 640) -> BrowserTab {
+  tab = open_touch_screen("/")
   tab.resize(width, height)
   tab.set_frame_rate(10)
-  tab.visit(address)
   tab
 }
 
