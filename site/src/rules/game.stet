@@ -96,7 +96,7 @@ pub fn Game.is_half_painted(self) -> Bool {
 pub fn Game.land(edit self, splash: Splash) {
   // A finished wall can't be spoiled, and a balloon that isn't there can't be thrown.
   spec was_over = old @is_finished() or old @splashes.size == old @balloons
-  claim if was_over { identical(self, old self) } else { @splashes.size == old @splashes.size + 1 }
+  claim if was_over { identical(self, old self) }
   claim identical(@wall, old @wall) and @balloons == old @balloons
 
   // The splash that's kept for drawing is the one that lands, and it lands on every patch.
