@@ -9,6 +9,5 @@ pub live scores = @saved.value
 pub fn read() { @saved.read_again() }
 
 pub fn save(level: Level, used: Size) {
-  number = level.number() else return
-  @saved.change(it => it.record(number, used))
+  if level.is_on_tour() { @saved.change(it => it.record(level.seed, used)) }
 }

@@ -10,8 +10,8 @@ import ./wall { Wall }
 pub data Level { key seed: Int, name: Text, patches: PatchCount, balloons: Size, par: Size }
   where par <= balloons
 
-// A wall's seed is its number. The last four have fewer balloons than patches, so some splashes
-// have to do two jobs.
+// On the tour, a wall's seed is also its number, in its title, its link and the scores. The last
+// four have fewer balloons than patches, so some splashes have to do two jobs.
 pub const tour: List<Level> = [
   Level { seed: 1, name: "The Boathouse", patches: 6, balloons: 10, par: 5 },
   Level { seed: 2, name: "Baker's Yard", patches: 8, balloons: 12, par: 7 },
@@ -34,7 +34,7 @@ pub type SurpriseNumber = Int where 0 <= it < surprise_count
 const first_surprise_seed = tour.size + 1
 
 pub fn surprise(number: SurpriseNumber) -> Level {
-  claim result.number() is none and result.surprise_number() == number
+  claim not result.is_on_tour() and result.surprise_number() == number
 
   seed = first_surprise_seed + number
   Level { seed, name: "Surprise Wall {number}", patches: 20, balloons: 22, par: 17 }
@@ -53,19 +53,19 @@ pub fn Level.of_seed(seed: Int) -> Level? {
   surprise(try SurpriseNumber.of(seed - first_surprise_seed))
 }
 
-pub fn Level.number(self) -> Int? {
-  if 1 <= @seed <= tour.size { @seed } else { none }
-}
+pub fn Level.is_on_tour(self) -> Bool { 1 <= @seed <= tour.size }
 
 pub fn Level.surprise_number(self) -> SurpriseNumber? {
   if @seed < first_surprise_seed { none } else { SurpriseNumber.of(@seed - first_surprise_seed) }
 }
 
 pub fn Level.title(self) -> Text {
-  if @number() is some(number) { "Wall {number} of {tour.size}: {@name}" } else { @name }
+  if @is_on_tour() { "Wall {@seed} of {tour.size}: {@name}" } else { @name }
 }
 
-pub fn Level.next(self) -> Level? { tour.get(try @number()) }
+pub fn Level.next(self) -> Level? {
+  if @is_on_tour() { tour.get(@seed) } else { none }
+}
 
 pub fn Level.wall(self) -> Wall { quilt.generate(@seed, @patches) }
 

@@ -92,9 +92,9 @@ test "each throw of a game has a new balloon, and another try has the same ones"
 }
 
 test "the tour runs from wall 1 to wall 12, and a surprise isn't on it" {
-  for i, level in tour { expect level.number() == i + 1 }
+  for i, level in tour { expect level.is_on_tour() and level.seed == i + 1 }
   expect tour[0].next() == tour[1] and tour[11].next() is none
-  expect surprise(0).number() is none and surprise(0).next() is none
+  expect not surprise(0).is_on_tour() and surprise(0).next() is none
 }
 
 // A kept wall is found by its seed, so these must never change.

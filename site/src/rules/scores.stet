@@ -1,20 +1,20 @@
 import json { Json }
 import ./level { Level, tour }
 
-// The fewest balloons that each wall of the tour has been finished with, by the wall's number.
+// The fewest balloons that each wall of the tour has been finished with, by the wall's seed.
 pub data Scores { best: Map<Int, Size> = Map() }
 pub Scores is Json
 
-pub fn Scores.record(edit self, number: Int, used: Size) {
-  claim @best.get(number) == min(used, old @best.get(number) else used)
+pub fn Scores.record(edit self, seed: Int, used: Size) {
+  claim @best.get(seed) == min(used, old @best.get(seed) else used)
 
   // Playing again never costs the player a score, on this wall or any other.
   claim every other, before in old @best { @best.get(other) is some(now) and now <= before }
 
   // No other wall's score changes, and none gets a score that it didn't have.
-  claim every other: Int { other == number or @best.get(other) == old @best.get(other) }
+  claim every other: Int { other == seed or @best.get(other) == old @best.get(other) }
 
-  @best[number] = min(used, @best.get(number) else used)
+  @best[seed] = min(used, @best.get(seed) else used)
 }
 
 pub fn Scores.stars(self, level: Level) -> Int {
