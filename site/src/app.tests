@@ -1,7 +1,9 @@
 import test_tabs { css, open_tab }
 import ./rules/level { tour }
 import ./rules/point { Point }
-import ./steps { after_one_lob, bare_first_wall, drawn_polygon, figures, lob, patch_colors }
+import ./steps {
+  after_one_lob, bare_first_wall, drawn_polygon, figures, lob, patch_colors, wall_name,
+}
 
 with test_tabs
 
@@ -45,4 +47,19 @@ test "a border flashes while its two sides match" {
   lob(tab, "Green", 150, 120)
   expect patch_colors(tab) == "green red none none none none"
   expect tab.count(css(".clash")) == 0
+}
+
+// This is the example in README.md. A player won't hit the very middle, so each is missed a little.
+test "a lob at the middle of each patch wins the first wall with two stars" {
+  set_time_limit(120s)
+  miss = each(Point(0, 0), Point(-25, -25), Point(25, -25), Point(-25, 25), Point(25, 25))
+  tab = open_tab("/?wall=1")
+  expect wall_name(tab) == "Wall 1 of 12: The Boathouse" and figures(tab) == bare_first_wall
+  for i, bucket in ["Red", "Blue", "Blue", "Yellow", "Red", "Green"] {
+    place = drawn_polygon(tab, "#patch-{i}").center() + miss
+    lob(tab, bucket, place.x, place.y)
+  }
+
+  expect tab.is_visible("What a wall!") and tab.count(css(".verdict .earned")) == 2
+  expect tab.is_visible("You finished it with 6 balloons. Three stars takes 5.")
 }
