@@ -15,11 +15,11 @@ const flight_milliseconds = 620.0
 pub data Flight { aim: Aim, color: Color, progress: F64 = 0.0 }
 
 // opening.stet fills this in as the page starts, before anything reads it.
-var opened: Attempt? = none
-live attempt = @opened else panic("no game is open yet")
+var attempt: Attempt? = none
+const not_open = "no game is open yet"
 
-pub live level = @attempt.level
-pub live game = @attempt.game
+pub live level = @attempt?.level else panic(not_open)
+pub live game = @attempt?.game else panic(not_open)
 
 pub var bucket = Color.red
 pub var flight: Flight? = none
@@ -78,7 +78,7 @@ fn show(take next: Attempt) {
   @asked_for = none
   @flight = none
   @shows_answer = false
-  @opened = next
+  @attempt = next
 }
 
 pub fn start_surprise() { start(any_surprise()) }
@@ -91,7 +91,7 @@ pub fn pick(color: Color) { @bucket = color }
 
 // What `throw` would do now, or none if it would do nothing.
 pub fn forecast_for(aim: Aim) -> Forecast? {
-  if @can_throw { Forecast(@attempt, Throw { color: @bucket, aim }) } else { none }
+  if @can_throw { Forecast(try @attempt, Throw { color: @bucket, aim }) } else { none }
 }
 
 pub action throw(aim: Aim) {
@@ -108,9 +108,11 @@ pub action throw(aim: Aim) {
 
 fn land(aim: Aim, color: Color) {
   clashes_before = @clashes.size
-  edit playing = @opened else panic("no game is open yet")
+  edit playing = @attempt else panic(not_open)
   playing.land(Throw { color, aim })
-  keeping.keep(@attempt)
+
+  // Reading the var afresh ends the edit here. A longer one would cost a copy of the game.
+  keeping.keep(@attempt else panic(not_open))
   if @outcome == :won { scoring.save(@level, @game.splashes.size) }
 
   // This balloon may have been in the air while the player lined up another, or was asked about
